@@ -1,0 +1,44 @@
+// What the operator asks for. Lengths and angles are counted in ticks, which are billionths of the
+// axis's own unit, so that the rules about them can be checked exactly.
+
+pub const max_ticks = 1_000_000_000_000_000_000
+
+// Times are worked out in floats, which can't place a frame precisely enough in a longer move.
+pub const max_frame = 10_000_000
+
+// A number as the operator writes it. Its smallest unit is a tick.
+pub type Units = Decimal(9)
+
+pub type Position = Int where -max_ticks <= it <= max_ticks
+pub type Limit = Int where 1 <= it <= max_ticks
+pub type Frame = Int where 0 <= it <= max_frame
+
+pub type Thousandths = Decimal(3)
+pub type FrameRate = Thousandths where 0 < it <= 1_000_000
+
+pub data Axis {
+  name: Text,
+  max_speed: Limit,         // ticks per second
+  max_acceleration: Limit,  // ticks per second squared
+  keys: List<Position>,
+}
+
+// A key that has a frame is a mark.
+pub data Key { name: Text?, frame: Frame? }
+
+pub data Shot { fps: FrameRate, axes: List<Axis>, keys: List<Key> }
+  where keys.size >= 1, every axis in axes { axis.keys.size == keys.size }
+
+// Returns the distance between the axis's lowest and highest keys.
+pub fn Axis.travel(self) -> Int {
+  highest = @keys.max() else panic("a shot has a key")
+  lowest = @keys.min() else panic("a shot has a key")
+  highest - lowest
+}
+
+// Returns what messages call a key, such as `key 2 "door"`. People count keys from 1.
+pub fn key_label(index: Int, name: Text?) -> Text {
+  if name is some(given) { "key {index + 1} \"{given}\"" } else { "key {index + 1}" }
+}
+
+pub fn Shot.label(self, key: Int) -> Text { key_label(key, @keys[key].name) }

@@ -1,0 +1,53 @@
+const sample = `
+  {"fps": 23.976,
+  "axes": [{"name": "track", "max_speed": 0.3, "max_acceleration": 2},
+           {"name": "pan", "max_speed": 45, "max_acceleration": 90}],
+  "keys": [{"at": {"track": 0, "pan": -10.5}},
+           {"name": "door", "at": {"pan": 20, "track": 1.1}, "frame": 96}]}
+  `
+
+// Returns why the sample is refused after one edit.
+fn refusal(before: Str, after: Str) -> Text {
+  _ = parse(sample.replace(before, after)) catch e { return e.message }
+  "accepted"
+}
+
+test "a shot is read in ticks, with positions matched to axes by name" {
+  read = parse(sample)
+  expect read.fps == 23.976
+  expect read.keys == [Key { name: none, frame: none }, Key { name: "door", frame: 96 }]
+  expect read.axes[0] == Axis {
+    name: "track",
+    max_speed: 300_000_000,
+    max_acceleration: 2_000_000_000,
+    keys: [0, 1_100_000_000],
+  }
+
+  expect read.axes[1].keys == [-10_500_000_000, 20_000_000_000]
+}
+
+test "extra digits round a position to the nearest tick, and a limit down" {
+  expect parse(sample.replace("1.1", "1.0999999999999999")).axes[0].keys[1] == 1_100_000_000
+  expect parse(sample.replace("0.3", "0.2999999999")).axes[0].max_speed == 299_999_999
+}
+
+test "a mistake is refused with its place" {
+  expect refusal(`"pan": 20, `, "") == `key 2 "door": "pan" has no position`
+  expect refusal(`"pan": -10.5`, `"tilt": 1`) == `key 1: no axis is named "tilt"`
+  expect refusal("1.1", "1e10") == `key 2 "door": "track" must be -1000000000 to 1000000000`
+  expect refusal("45", each("0", "-1", "1e-10", "2e9"))
+    == `axis "pan": max_speed must be 0.000000001 to 1000000000`
+  expect refusal(`"name": "pan"`, `"name": "track"`) == `two axes are named "track"`
+  expect refusal(`"pan"`, `"frame"`) == `an axis can't be named "frame", as the first column is`
+  expect refusal("door", each(" ", `a\nb`)).contains("must be printable and not blank")
+  expect refusal("96", each("-1", "1.5", "10000001")).contains("keys[1].frame")
+  expect refusal(`"frame"`, `"farme"`).contains("farme")
+  expect refusal("23.976", "0").contains("fps")
+}
+
+test "a shot needs an axis and a key" {
+  expect parse(`{"fps": 24, "axes": [], "keys": [{"at": {}}]}`) fails InvalidShot { .. }
+  expect parse(sample.cut_text(`"keys"`).0 + `"keys": []}`) fails InvalidShot {
+    message: "a shot needs at least one key",
+  }
+}
