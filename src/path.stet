@@ -1,0 +1,72 @@
+// Fits a smooth path through the keys: a monotone cubic for each axis (Fritsch and Butland's).
+// An ordinary spline would swing beyond its keys, and could put the camera through the floor.
+// The path depends on the keys alone, so a change to a limit or a mark never changes the framing.
+import ./shot { Axis, Shot }
+
+// One axis's way from a key to the next, in ticks, as `part` goes from 0 to 1.
+pub data Cubic { rise: F64, start_slope: F64, end_slope: F64 }
+
+// The path from a key to the next. Its length is 0 if the two are at the same place.
+pub data Segment { length: F64, axes: List<Cubic> }
+
+fn Cubic.square_term(self) -> F64 { 3.0 * @rise - 2.0 * @start_slope - @end_slope }
+fn Cubic.cube_term(self) -> F64 { @start_slope + @end_slope - 2.0 * @rise }
+
+pub fn Cubic.offset(self, part: F64) -> F64 {
+  ((@cube_term() * part + @square_term()) * part + @start_slope) * part
+}
+
+// The first derivative of `offset`.
+pub fn Cubic.slope(self, part: F64) -> F64 {
+  (3.0 * @cube_term() * part + 2.0 * @square_term()) * part + @start_slope
+}
+
+// The second derivative of `offset`.
+pub fn Cubic.bend(self, part: F64) -> F64 { 6.0 * @cube_term() * part + 2.0 * @square_term() }
+
+pub fn fit(shot: Shot) -> List<Segment> {
+  lengths = segment_lengths(shot)
+  List.filled_by(lengths.size, segment => Segment {
+    length: lengths[segment],
+    axes: shot.axes.map(axis => fit_cubic(axis, lengths, segment)),
+  })
+}
+
+fn rise(axis: Axis, segment: Int) -> F64 { F64(axis.keys[segment + 1] - axis.keys[segment]) }
+
+// Each axis counts as a share of its own travel, since meters and degrees can't be added up.
+fn segment_lengths(shot: Shot) -> List<F64> {
+  var lengths = List.filled(shot.keys.size - 1, 0.0)
+  for axis in shot.axes {
+    travel = F64(axis.travel())
+    if travel == 0.0 { continue }
+    for segment, edit length in lengths { length = length.hypot(rise(axis, segment) / travel) }
+  }
+
+  lengths
+}
+
+fn fit_cubic(axis: Axis, lengths: [F64], segment: Int) -> Cubic {
+  Cubic {
+    rise: rise(axis, segment),
+    start_slope: slope_beside(axis, lengths, segment, neighbor: segment - 1),
+    end_slope: slope_beside(axis, lengths, segment, neighbor: segment + 1),
+  }
+}
+
+// Returns the slope of a segment's cubic at the key that it shares with a neighbor.
+fn slope_beside(axis: Axis, lengths: [F64], segment: Int, neighbor: Int) -> F64 {
+  own_rise = rise(axis, segment)
+
+  // The crane is at rest at both ends and at a repeated key, so there's no slope to match.
+  if not 0 <= neighbor < lengths.size or lengths[neighbor] == 0.0 { return own_rise }
+
+  other_rise = rise(axis, neighbor)
+  if own_rise * other_rise <= 0.0 { return 0.0 }  // The axis turns back or pauses here.
+
+  // A harmonic mean with these weights is under three times the gentler slope, which is what keeps
+  // both cubics monotone.
+  (own, other) = (lengths[segment], lengths[neighbor])
+  own * 3.0 * (own + other)
+    / ((own + 2.0 * other) * own / own_rise + (other + 2.0 * own) * other / other_rise)
+}

@@ -1,0 +1,41 @@
+// Shots for the tests of every module.
+import random
+import ./shot { Axis, Frame, FrameRate, Key, Shot }
+
+pub fn ticks(units: F64) -> Int { (units * 1e9).round().to_int() else panic("it's in range") }
+
+pub fn axis_of(name: Str, speed: F64, acceleration: F64, keys: [F64]) -> Axis {
+  Axis {
+    name,
+    max_speed: ticks(speed),
+    max_acceleration: ticks(acceleration),
+    keys: keys.map(key => ticks(key)),
+  }
+}
+
+// Each mark is a key's index and its frame.
+pub fn shot_of(axes: [Axis], marks: [(Int, Frame)] = [], fps: FrameRate = 24) -> Shot {
+  var keys = axes[0].keys.map(_ => Key { name: none, frame: none })
+  for (key, frame) in marks { keys[key].frame = frame }
+  Shot { fps, axes, keys }
+}
+
+// Returns a shot without marks. Its axes often pause, turn back or barely move, and some of its
+// keys are repeated.
+pub fn random_shot(edit rng: random.Rng) -> Shot {
+  repeats = List.filled_by(rng.between(1, 6), _ => rng.chance(0.1))
+  var axes = List<Axis>()
+  for index in 0..rng.between(1, 4) {
+    scale = 10.0.powi(rng.between(-1, 3))
+    var keys: List<F64> = [scale * rng.normal()]
+    for is_repeat in repeats {
+      step = if is_repeat or rng.chance(0.15) { 0.0 } else { scale * (rng.float() - 0.3) }
+      keys.push(keys[keys.size - 1] + if rng.chance(0.15) { step / 1000.0 } else { step })
+    }
+
+    speed = scale * (0.2 + 2.0 * rng.float())
+    axes.push(axis_of("axis{index}", speed, speed * 10.0.pow(2.0 * rng.float() - 1.0), keys))
+  }
+
+  shot_of(axes, fps: if rng.chance(0.5) { 24 } else { 59.94 })
+}
