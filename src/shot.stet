@@ -42,3 +42,5 @@ pub fn key_label(index: Int, name: Text?) -> Text {
 }
 
 pub fn Shot.label(self, key: Int) -> Text { key_label(key, @keys[key].name) }
+
+pub fn Shot.frames_per_second(self) -> F64 { F64(@fps.units) / 1000.0 }

@@ -1,0 +1,64 @@
+// The whole path, cut into cells, with the fastest way along it. Marks play no part here.
+import ./cells { Cap, Cell, Motor }
+import ./leg { Leg, fastest_under }
+import ./path { Segment }
+import ./shot { Axis, Shot }
+
+pub data Course {
+  segments: List<Segment>,
+  cells: List<Cell>,
+  key_boundaries: List<Size>,  // for each key, how many cells come before it
+  caps: List<Cap>,             // for each boundary
+  fastest: List<F64>,          // the profile of the quickest move
+}
+
+// Rounding the positions would use up most of what this axis's limits allow in one frame.
+pub data LimitTooFine { axis: Text }
+
+// The share of each limit that's left unused, to cover rounding in the times of frames.
+const headroom = 1e-4
+
+// Returns the limits to plan with. They're a little under the real ones, so that the rows keep
+// within those even after they've been rounded.
+fn motor_of(axis: Axis, fps: F64) -> Motor {
+  speed = F64(axis.max_speed) / fps
+  acceleration = F64(axis.max_acceleration) / (fps * fps)
+
+  // A step is the difference of two positions, and a change of step counts four.
+  error = if axis.travel() == 0 { 0.0 } else { 0.5 + 32.0 * F64.epsilon() * F64(axis.travel()) }
+  if 2.0 * error > speed / 2.0 or 4.0 * error > acceleration / 2.0 {
+    fail LimitTooFine { axis: axis.name }
+  }
+
+  Motor {
+    speed: speed * (1.0 - headroom) - 2.0 * error,
+    acceleration: acceleration * (1.0 - headroom) - 4.0 * error,
+  }
+}
+
+pub fn Course.new(shot: Shot) -> Course {
+  motors = shot.axes.map(axis => motor_of(axis, shot.frames_per_second()))
+  segments = path.fit(shot)
+  stop = Cap { energy: 0.0, bound: none }
+  var all_cells = List<Cell>(), key_boundaries: List<Size> = [0], caps: List<Cap> = [stop]
+  for segment in segments {
+    if segment.length == 0.0 { caps[all_cells.size] = stop }
+    for cell in take cells.cut(segment, motors) {
+      edit cap = caps[all_cells.size]
+      if cell.entry_cap.energy < cap.energy { cap = cell.entry_cap }
+      caps.push(cell.exit_cap)
+      all_cells.push(cell)
+    }
+
+    key_boundaries.push(all_cells.size)
+  }
+
+  caps[all_cells.size] = stop
+  fastest = fastest_under(all_cells, caps.map(cap => cap.energy))
+  Course { segments, cells: all_cells, key_boundaries, caps, fastest }
+}
+
+pub fn Course.leg(self, from_key: Int, to_key: Int) -> Leg {
+  (from, to) = (@key_boundaries[from_key], @key_boundaries[to_key])
+  Leg { cells: @cells[from..to], ceiling: @fastest[from..to + 1] }
+}

@@ -1,0 +1,121 @@
+import arrays
+import math
+import random
+import ./samples { axis_of, random_shot, shot_of }
+
+fn quickest_seconds(shot: Shot) -> F64 {
+  course = Course(shot)
+  course.leg(0, shot.keys.size - 1).duration(course.fastest) / shot.frames_per_second()
+}
+
+// The solver errs on the slow side, and only slightly.
+fn takes(axes: [Axis], seconds: F64) -> Bool {
+  seconds <= quickest_seconds(shot_of(axes)) <= seconds * 1.0005
+}
+
+test "straight moves take as long as the textbook says" {
+  expect takes([axis_of("track", 9.0, 1.0, [0.0, 4.0])], 4.0)  // It never reaches full speed.
+  expect takes([axis_of("track", 2.0, 1.0, [0.0, 10.0])], 7.0)
+  expect takes([axis_of("track", 1.0, 1000.0, [0.0, -100.0])], 100.001)
+  expect takes([axis_of("track", 2.0, 1.0, [0.0, 5.0, 5.000001, 10.0])], 7.0)
+  expect takes([axis_of("track", 2.0, 1.0, [3.0])], 0.0)
+}
+
+test "one motor can limit the speed, and another the acceleration" {
+  expect takes(
+    [axis_of("track", 2.0, 9.0, [0.0, 10.0]), axis_of("pan", 90.0, 10.0, [0.0, 100.0])],
+    7.0,
+  )
+}
+
+test "the crane stops where it turns back, and at a repeated key" {
+  expect takes([axis_of("track", 9.0, 1.0, [0.0, 4.0, 4.0, 8.0])], 8.0)
+  expect 8.0 <= quickest_seconds(shot_of([axis_of("track", 9.0, 1.0, [0.0, 4.0, 0.0])])) <= 8.02
+}
+
+test "limits that nine decimal places can't show are refused, unless the axis stays still" {
+  expect Course(shot_of([axis_of("track", 1.0, 1e-6, [0.0, 1.0])])) fails LimitTooFine {
+    axis: "track",
+  }
+
+  expect takes([axis_of("track", 1.0, 1e-6, [1.0, 1.0])], 0.0)
+}
+
+test "the slowest profile brakes at once, and can wait if there's room to stop" {
+  course = Course(shot_of([axis_of("track", 2.0, 1.0, [0.0, 4.0, 5.0, 15.0, 20.0])], fps: 1))
+  (short, long) = (course.leg(1, 2), course.leg(2, 3))
+  full = short.ceiling[0]
+
+  // From 2 m/s, braking at 1 m/s² covers a meter in 2 - √2 seconds.
+  expect (short.duration(short.slowest(full, 0.0)) - (2.0 - 2.0.sqrt())).abs() < 1e-3
+  expect long.duration(long.slowest(full, full)) == F64.infinity()
+}
+
+// A plain version, from the physics alone: at each of many points, it finds the range of
+// accelerations along the path that every motor allows.
+fn allowed_push(shot: Shot, segment: Segment, part: F64, energy: F64) -> (F64, F64)? {
+  var low = -1e300, high = 1e300
+  for index, axis in shot.axes {
+    slope = segment.axes[index].slope(part) / segment.length
+    turning = segment.axes[index].bend(part) / segment.length.powi(2) * energy
+    if slope.abs() * energy.sqrt() > F64(axis.max_speed) { return none }
+    if slope == 0.0 { continue }
+    ends = arrays.map([-1.0, 1.0], sign => (sign * F64(axis.max_acceleration) - turning) / slope)
+    low = max(low, min(ends[0], ends[1]))
+    high = min(high, max(ends[0], ends[1]))
+  }
+
+  if low <= high { (low, high) } else { none }
+}
+
+fn plain_cap(shot: Shot, segment: Segment, part: F64) -> F64 {
+  var low = 1e-20, high = 1e20
+  for _ in 0..24 {
+    middle = (low * high).sqrt()
+    if allowed_push(shot, segment, part, middle) is none { high = middle } else { low = middle }
+  }
+
+  low
+}
+
+fn plain_seconds(shot: Shot) -> F64 {
+  segments = path.fit(shot)
+  var steps = List<(Int, F64, F64)>(), energies: List<F64> = [0.0]
+  for index, segment in segments {
+    if segment.length == 0.0 {
+      energies[steps.size] = 0.0
+      continue
+    }
+
+    for step in 0..4000 {
+      from = 0.5 - 0.5 * (math.pi * F64(step) / 4000.0).cos()
+      to = 0.5 - 0.5 * (math.pi * F64(step + 1) / 4000.0).cos()
+      cap = plain_cap(shot, segment, (from + to) / 2.0)
+      energies[steps.size] = min(energies[steps.size], cap)
+      energies.push(cap)
+      steps.push((index, (from + to) / 2.0, (to - from) * segment.length))
+    }
+  }
+
+  energies[steps.size] = 0.0
+  for at, (index, part, length) in steps {
+    (_, high) = allowed_push(shot, segments[index], part, energies[at]) else panic("it's capped")
+    energies[at + 1] = min(energies[at + 1], max(energies[at] + 2.0 * length * high, 0.0))
+  }
+
+  var seconds = 0.0
+  for at, (index, part, length) in reverse steps {
+    (low, _) = allowed_push(shot, segments[index], part, energies[at + 1]) else panic("it's capped")
+    energies[at] = min(energies[at], max(energies[at + 1] - 2.0 * length * low, 0.0))
+    seconds += 2.0 * length / (energies[at].sqrt() + energies[at + 1].sqrt())
+  }
+
+  seconds
+}
+
+test "the quickest move is within 1% of a plain version's on a much finer grid" {
+  var rng = random.new(each(0..40))
+  shot = random_shot(edit rng)
+  plain = plain_seconds(shot)
+  expect (quickest_seconds(shot) - plain).abs() <= 0.01 * plain
+}
