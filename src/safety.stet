@@ -1,0 +1,133 @@
+// The last word on a move. The solver works in floats and only proposes rows. This module checks
+// them in exact integers, and is the only one that can make a SafeMove.
+import ./shot { Axis, Position, Shot }
+
+// The arrival at a key is the first frame on which the crane has reached it.
+pub data Rows { arrivals: List<Size>, tracks: List<List<Position>> }
+
+pub type SafeMove { pub readonly shot: Shot, pub readonly rows: Rows }
+  claim is_safe_move(@shot, @rows)
+
+// The move runs from frame 0 to the arrival at the last key, and reaches the keys in order.
+spec fn is_in_order(shot: Shot, arrivals: [Size]) -> Bool {
+  arrivals.size == shot.keys.size
+    and (every key in 1..arrivals.size { arrivals[key - 1] <= arrivals[key] })
+    and every arrival in arrivals { arrival <= arrivals[arrivals.size - 1] }
+}
+
+// The crane stands still before the first frame and after the last.
+spec fn position(track: [Position], frame: Int) -> Int {
+  if track.size == 0 { 0 } else { track[max(0, min(frame, track.size - 1))] }
+}
+
+// `rate` is in thousandths of a frame per second.
+spec fn is_within_limits_at(axis: Axis, rate: Int, track: [Position], frame: Int) -> Bool {
+  step_in = position(track, frame) - position(track, frame - 1)
+  step_out = position(track, frame + 1) - position(track, frame)
+  step_out.abs() * rate <= axis.max_speed * 1000
+    and (step_out - step_in).abs() * rate * rate <= axis.max_acceleration * 1_000_000
+}
+
+spec fn is_between(from: Int, point: Int, to: Int) -> Bool {
+  from <= point <= to or to <= point <= from
+}
+
+// On its way to a key, an axis is always between where it last was and that key.
+spec fn approaches(axis: Axis, arrivals: [Size], track: [Position], key: Int) -> Bool {
+  0 <= key < arrivals.size and key < axis.keys.size and {
+    start = if key == 0 { 0 } else { arrivals[key - 1] }
+    every frame in start..arrivals[key] {
+      last = if frame == start { axis.keys[max(key - 1, 0)] } else { position(track, frame - 1) }
+      is_between(last, position(track, frame), axis.keys[key])
+    }
+  }
+}
+
+spec fn is_safe_track(shot: Shot, arrivals: [Size], axis: Axis, track: [Position]) -> Bool {
+  is_in_order(shot, arrivals)
+    and axis.keys.size == shot.keys.size
+    and track.size == arrivals[arrivals.size - 1] + 1
+    and track[0] == axis.keys[0]
+    and track[track.size - 1] == axis.keys[axis.keys.size - 1]
+    and (every frame in 0..track.size { is_within_limits_at(axis, shot.fps.units, track, frame) })
+    and (every key in 0..arrivals.size { approaches(axis, arrivals, track, key) })
+    and every key in 0..arrivals.size {
+      if shot.keys[key].frame is some(frame) {
+        arrivals[key] == frame and position(track, frame) == axis.keys[key]
+      }
+    }
+}
+
+pub spec fn is_safe_move(shot: Shot, rows: Rows) -> Bool {
+  is_in_order(shot, rows.arrivals)
+    and rows.tracks.size == shot.axes.size
+    and every index, axis in shot.axes {
+      is_safe_track(shot, rows.arrivals, axis, rows.tracks[index])
+    }
+}
+
+pub fn approve(take shot: Shot, take rows: Rows) -> SafeMove? {
+  claim (result is not none) == is_safe_move(old shot, old rows)
+  claim if result is some(move) { move.shot == old shot and move.rows == old rows }
+
+  if not check_order(shot, rows.arrivals) or rows.tracks.size != shot.axes.size { return none }
+  for index, axis in shot.axes {
+    if not check_track(shot, rows.arrivals, axis, rows.tracks[index]) { return none }
+  }
+
+  SafeMove { shot, rows }
+}
+
+pub fn SafeMove.last_frame(self) -> Size { @rows.arrivals[@rows.arrivals.size - 1] }
+
+fn check_order(shot: Shot, arrivals: [Size]) -> Bool {
+  claim result == is_in_order(shot, arrivals)
+
+  arrivals.size == shot.keys.size and arrivals.is_sorted()
+}
+
+fn check_track(shot: Shot, arrivals: [Size], axis: Axis, track: [Position]) -> Bool {
+  proved require is_in_order(shot, arrivals), axis.keys.size == shot.keys.size
+  claim result == is_safe_track(shot, arrivals, axis, track)
+
+  last_key = arrivals.size - 1
+  if track.size - 1 != arrivals[last_key] { return false }
+  if track[0] != axis.keys[0] or track[track.size - 1] != axis.keys[last_key] { return false }
+
+  for frame in 0..track.size {
+    if not check_limits(axis, shot.fps.units, track, frame) { return false }
+  }
+
+  for key in 0..arrivals.size {
+    if not check_approach(axis, arrivals, track, key) { return false }
+    if shot.keys[key].frame is some(frame) {
+      if arrivals[key] != frame or track[frame] != axis.keys[key] { return false }
+    }
+  }
+
+  true
+}
+
+fn check_limits(axis: Axis, rate: Int, track: [Position], frame: Int) -> Bool {
+  require 0 < rate <= 1_000_000_000, 0 <= frame < track.size
+  claim result == is_within_limits_at(axis, rate, track, frame)
+
+  step_in = if frame == 0 { 0 } else { track[frame] - track[frame - 1] }
+  step_out = if frame == track.size - 1 { 0 } else { track[frame + 1] - track[frame] }
+  i128(step_out.abs()) * rate <= i128(axis.max_speed) * 1000
+    and i128((step_out - step_in).abs()) * rate * rate <= i128(axis.max_acceleration) * 1_000_000
+}
+
+fn check_approach(axis: Axis, arrivals: [Size], track: [Position], key: Int) -> Bool {
+  require 0 <= key < arrivals.size, key < axis.keys.size, arrivals[key] <= track.size
+  claim result == approaches(axis, arrivals, track, key)
+
+  start = if key == 0 { 0 } else { arrivals[key - 1] }
+  goal = axis.keys[key]
+  for frame in start..arrivals[key] {
+    last = if frame == start { axis.keys[max(key - 1, 0)] } else { track[frame - 1] }
+    if track[frame] < min(last, goal) or track[frame] > max(last, goal) { return false }
+  }
+
+  true
+}

@@ -1,0 +1,51 @@
+import ./shot { Key }
+
+// At 2 frames a second, this axis may move 3 ticks in a frame, and change that by 2.
+fn is_approved(
+  track: [Position],
+  arrivals: [Size],
+  keys: [Position] = [0, 5, 10],
+  mark: Int? = none,
+) -> Bool {
+  axis = Axis { name: "track", max_speed: 6, max_acceleration: 8, keys }
+  var marks = keys.map(_ => Key { name: none, frame: none })
+  if mark is some(frame) { marks[1].frame = frame }
+  approve(Shot { fps: 2, axes: [axis], keys: marks }, Rows { arrivals, tracks: [copy track] })
+    is not none
+}
+
+test "a move that's exactly at its limits is approved" {
+  expect is_approved([0, 2, 5, 8, 10], [0, 2, 4])
+  expect is_approved([0, 2, 5, 8, 10], [0, 2, 4], mark: 2)
+  expect is_approved([7], [0], keys: [7])
+}
+
+test "one tick too much speed or acceleration is rejected" {
+  expect not is_approved([0, 2, 6, 8, 10], [0, 2, 4])
+  expect not is_approved([0, 2, 5, 5, 7, 9, 10], [0, 2, 6])
+}
+
+test "a flying start or a dead stop is rejected" {
+  expect not is_approved([0, 3, 5, 8, 10], [0, 2, 4])
+  expect not is_approved([0, 2, 5, 7, 10], [0, 2, 4])
+}
+
+test "a missed mark is rejected" {
+  expect not is_approved([0, 2, 4, 6, 8, 10], [0, 3, 5], mark: 3)
+  expect not is_approved([0, 2, 5, 8, 10], [0, 2, 4], mark: each(1, 3, 99))
+}
+
+test "backing up, or swinging beyond a key, is rejected" {
+  expect is_approved([0, 1, 2, 2, 3, 5, 8, 10], [0, 5, 7])
+  expect not is_approved([0, 1, 2, 1, 2, 5, 8, 10], [0, 5, 7])
+  expect not is_approved([0, 2, 5, 8, 10, 11, 10], [0, 2, 6])
+}
+
+test "a missing or extra row, a wrong end and keys out of order are rejected" {
+  expect not is_approved([0, 2, 5, 8, 10], [0, 2, each(3, 5)])
+  expect not is_approved([], [0, 0, 0])
+  expect not is_approved([0, 2, 5, 8, 9], [0, 2, 4])
+  expect not is_approved([1, 2, 5, 8, 10], [0, 2, 4])
+  expect not is_approved([0, 2, 5, 8, 10], [3, 2, 4])
+  expect not is_approved([0, 2, 5, 8, 10], [0, 4])
+}
