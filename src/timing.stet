@@ -1,0 +1,42 @@
+// When the crane is where, from one key to a later one.
+import ./leg { Leg }
+import ./shot { Frame }
+
+// The move would run past the last frame that a shot may have.
+pub data TooLong {}
+
+pub data Timing {
+  from_key: Size,
+  to_key: Size,
+  frames: Frame,
+  profile: List<F64>,
+  times: List<F64>,  // when each boundary is passed, in frames since `from_key`
+}
+
+// Returns the first whole frame at or after `time`.
+pub fn frame_after(time: F64) -> Frame {
+  time.ceil().to_int(0, shot.max_frame) else fail TooLong {}
+}
+
+fn times_along(leg: Leg, profile: [F64]) -> List<F64> {
+  var times: List<F64> = [0.0]
+  for at, cell in leg.cells {
+    times.push(times[at] + cell.duration(profile[at], profile[at + 1]))
+  }
+
+  times
+}
+
+// Goes as fast as possible from `entry` to a stop, and rests for what's left of the last frame.
+pub fn flat_out(leg: Leg, from_key: Size, to_key: Size, entry: F64) -> Timing {
+  profile = leg.fastest(entry, 0.0)
+  times = times_along(leg, profile)
+  Timing { from_key, to_key, frames: frame_after(times[leg.cells.size]), profile, times }
+}
+
+// Returns the cell that the crane is in at `time`, counted from the leg's first.
+pub fn Timing.cell_at(self, time: F64) -> Int {
+  require 0.0 <= time < @times[@times.size - 1]
+
+  @times.partition_point(passed => passed <= time) - 1
+}
