@@ -1,0 +1,56 @@
+import ./samples { axis_of, shot_of }
+import ./timing { TooLong }
+
+// A straight track with limits of 9 m/s and 1 m/s², filmed at 10 frames a second.
+fn marks_for(keys: [F64], marks: [(Int, Frame)]) -> List<Mark> {
+  shot = shot_of([axis_of("track", 9.0, 1.0, keys)], marks, fps: 10)
+  workable_marks(shot, Course(shot)).split_off(1)
+}
+
+fn frames_for(keys: [F64], marks: [(Int, Frame)]) -> List<Int> {
+  marks_for(keys, marks).map(mark => Int(mark.frame))
+}
+
+test "a mark that comes too soon moves to the earliest frame" {
+  // 3 m from rest takes √6 = 2.45 s, or 2√3 = 3.46 s if the crane has to stop there.
+  expect frames_for([0.0, 3.0, 20.0], [(1, each(0, 24, 25))]) == [25]
+  expect frames_for([0.0, 3.0], [(1, each(0, 34, 35))]) == [35]
+  expect frames_for([0.0, 3.0], [(1, 9000)]) == [9000]
+}
+
+test "the window holds the speeds with which a mark can be passed on time" {
+  // To cover 3 m in 3 s, it can speed up and then brake to 3 - √6 m/s, or wait and reach √6 m/s.
+  window = marks_for([0.0, 3.0, 20.0], [(1, 30)])[0].window
+  in_meters_a_second = 20.0 * 10.0
+  expect (window.low.sqrt() * in_meters_a_second - (3.0 - 6.0.sqrt())).abs() < 0.01
+  expect (window.high.sqrt() * in_meters_a_second - 6.0.sqrt()).abs() < 0.01
+}
+
+test "a late mark leaves the crane a run-up for the next" {
+  // It waits, passes 3 m at full tilt, and gets to 8 m after another 4 - √6 = 1.55 s.
+  expect frames_for([0.0, 3.0, 8.0, 30.0], [(1, 100), (2, 101)]) == [100, 116]
+}
+
+test "marks whose frames are out of order keep their order along the path" {
+  expect frames_for([0.0, 3.0, 8.0, 30.0], [(1, 100), (2, 50), (3, 900)]) == [100, 116, 900]
+}
+
+test "a mark comes too soon if the crane couldn't then slow down for the next" {
+  // To wait before 3.1 m, it has to be able to stop there. That passes 3 m at 2√3.1 - √0.2 = 3.07
+  // s.
+  expect frames_for([0.0, 3.0, 3.1, 20.0], [(1, 25), (2, 500)]) == [31, 500]
+}
+
+test "slowing down can move several marks" {
+  // On frame 29 it passes 2.9 m at 0.615 m/s or more, which takes it beyond 3 m before frame 31.
+  expect frames_for([0.0, 2.9, 3.0, 3.1, 20.0], [(1, 25), (2, 26), (3, 500)]) == [30, 32, 500]
+}
+
+test "the crane can wait at the start, and at a repeated key" {
+  expect frames_for([0.0, 3.0, 3.0], [(0, 10), (1, 20), (2, 800)]) == [10, 45, 800]
+  expect frames_for([0.0, 3.0, 3.0], [(1, 20), (2, 30)]) == [35, 35]
+}
+
+test "no frame is offered beyond the last that a shot may have" {
+  expect frames_for([0.0, 3.0], [(0, 9_999_990), (1, 5)]) fails TooLong {}
+}
