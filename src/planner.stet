@@ -1,17 +1,34 @@
 // Takes a shot all the way to a checked move.
 import ./course { Course }
+import ./pacing
 import ./safety { SafeMove }
 import ./sampling
+import ./schedule
 import ./shot { Shot }
-import ./timing
 
-pub data Plan { move: SafeMove }
+pub type Outcome =
+  | ready(SafeMove)
+  | too_soon(offer: SafeMove)  // a move for the same shot, with some of its marks later
 
-pub fn plan(shot: Shot) -> Plan {
+pub fn plan(shot: Shot) -> Outcome {
+  // A move is for the very shot that was asked for, with its own limits and marks.
+  claim if succeeds and result is :ready(move) { move.shot == shot }
+
+  // A refusal's frames work without any change to a limit, a key or the frame rate.
+  claim if succeeds and result is :too_soon(offer) {
+    offer.shot.axes == shot.axes and offer.shot.fps == shot.fps
+  }
+
   course = Course(shot)
-  last_key = shot.keys.size - 1
-  timings = [timing.flat_out(course.leg(0, last_key), 0, last_key, 0.0)]
-  move = safety.approve(shot, sampling.sample(shot, course, timings))
+  marks = schedule.workable_marks(shot, course)
+  var keys = shot.keys
+  for mark in marks[1..] { keys[mark.key].frame = mark.frame }
+
+  // Frames that are only offered are planned and checked in full too, so that they're sure to work.
+  workable = Shot { ..shot, keys }
+  timings = pacing.timings(course, marks)
+  move = safety.approve(workable, sampling.sample(workable, course, timings))
     else panic("the planned move failed its safety check")
-  Plan { move }
+
+  if move.shot.keys == shot.keys { :ready(move) } else { :too_soon(move) }
 }

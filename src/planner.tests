@@ -1,12 +1,22 @@
 import random
 import ./samples { axis_of, random_shot, shot_of, ticks }
+import ./shot { Axis, Frame }
 import ./timing { TooLong }
 
 // `plan` checks its own rows against the limits, the marks and the keys, and panics if they fail.
 // So a test that only calls it still tests those rules.
 
+fn move_for(shot: Shot) -> SafeMove {
+  :ready(move) = plan(shot) else panic("the shot was refused")
+  move
+}
+
+fn track_for(keys: [F64], marks: [(Int, Frame)]) -> List<Int> {
+  move_for(shot_of([axis_of("track", 2.0, 1.0, keys)], marks)).rows.tracks[0].map(at => Int(at))
+}
+
 test "a straight move follows the textbook's parabolas, and ends on the next whole frame" {
-  move = plan(shot_of([axis_of("track", 9.0, 1.0, [0.0, 3.9])], fps: 2)).move
+  move = move_for(shot_of([axis_of("track", 9.0, 1.0, [0.0, 3.9])], fps: 2))
   seconds = 2.0 * 3.9.sqrt()
   expect move.last_frame() == 8
   for frame, position in move.rows.tracks[0] {
@@ -23,11 +33,11 @@ test "a straight move follows the textbook's parabolas, and ends on the next who
 
 test "a shot that goes nowhere has one row" {
   keys: List<F64> = List.filled(each(1, 3), 2.5)
-  expect plan(shot_of([axis_of("track", 1.0, 1.0, keys)])).move.rows.tracks == [[ticks(2.5)]]
+  expect move_for(shot_of([axis_of("track", 1.0, 1.0, keys)])).rows.tracks == [[ticks(2.5)]]
 }
 
 test "the crane really reaches a key at which it turns back" {
-  track = plan(shot_of([axis_of("track", 1.0, 1.0, [0.0, 2.0, 1.0])])).move.rows.tracks[0]
+  track = move_for(shot_of([axis_of("track", 1.0, 1.0, [0.0, 2.0, 1.0])])).rows.tracks[0]
   expect (track.max() else 0) > ticks(1.999)
 }
 
@@ -38,9 +48,88 @@ test "any shot without marks has a safe move" (seed: u32) {
 
 test "the largest and the smallest distances are planned" {
   expect plan(shot_of([axis_of("steps", 1e9, 1e9, [-1e9, 1e9, 0.0, 1e-9, 2e-9, 5e8])])) succeeds
-  expect plan(shot_of([axis_of("focus", 1e9, 1e9, [0.0, 1e-9, 0.0])])).move.last_frame() == 1
+  expect move_for(shot_of([axis_of("focus", 1e9, 1e9, [0.0, 1e-9, 0.0])])).last_frame() == 1
 }
 
 test "a move of more than ten million frames is refused" {
   expect plan(shot_of([axis_of("track", 0.001, 1.0, [0.0, 1000.0])])) fails TooLong {}
+}
+
+test "a mark on the last key plays the quickest move slowly" {
+  (slow, slower) = (track_for([0.0, 3.0], [(1, 100)]), track_for([0.0, 3.0], [(1, 300)]))
+  expect (slow.size, slower.size) == (101, 301)
+  expect (slow[25] - ticks(0.375)).abs() < 1000
+  for frame, position in slow { expect (position - slower[3 * frame]).abs() <= 1 }
+}
+
+test "the crane holds still until a mark on the first key, and between marks on a repeated key" {
+  track = track_for([1.0, 2.0, 2.0, 0.0], [(0, 10), (1, 70), (2, 100)])
+  expect track[..11].all(at => at == ticks(1.0)) and track[11] > ticks(1.0)
+  expect track[70..101].all(at => at == ticks(2.0)) and track[101] < ticks(2.0)
+}
+
+test "the crane doesn't stop at a mark that it can pass" {
+  track = track_for([0.0, 3.0, 6.0], [(1, 120), (2, 240)])
+  expect track[121] - track[120] > ticks(3.0 / 120.0)
+}
+
+// Marks some keys at about the frames of the quickest move, so that many are only just possible.
+fn with_random_marks(edit rng: random.Rng, shot: Shot) -> Shot {
+  arrivals = move_for(shot).rows.arrivals
+  var keys = shot.keys, delay = 0
+  for index, edit key in keys {
+    if rng.chance(0.3) {
+      delay += rng.below(if rng.chance(0.5) { 10 } else { 300 })
+    }
+
+    if rng.chance(0.6) {
+      key.frame = max(0, arrivals[index] + delay + rng.between(-2, 2))
+    }
+  }
+
+  Shot { ..shot, keys }
+}
+
+fn check_marks(shot: Shot) {
+  :too_soon(offer) = plan(shot) else return
+  expect move_for(offer.shot).rows == offer.rows
+  for index, key in shot.keys {
+    offered = offer.shot.keys[index].frame
+    expect if key.frame is some(asked) { (offered else -1) >= asked } else { offered is none }
+  }
+}
+
+test "any marks are met, or refused with later frames that are then accepted" (seed: u32) {
+  set_time_limit(120s)
+  var rng = random.new(seed)
+  shot = random_shot(edit rng)
+  check_marks(with_random_marks(edit rng, shot))
+}
+
+test "a lone mark is offered the frame on which the quickest move passes it, and no earlier one works" {
+  var rng = random.new(each(0..20))
+  shot = random_shot(edit rng)
+  key = rng.between(1, shot.keys.size - 1)
+  quickest = move_for(shot).rows.arrivals[key]
+  if quickest == 0 { return }
+
+  var keys = shot.keys
+  keys[key].frame = quickest - 1
+  expect plan(Shot { ..shot, keys }) is :too_soon(offer) and offer.shot.keys[key].frame == quickest
+}
+
+test "marks are accepted if a weaker crane, which is never quicker, can meet them" {
+  var rng = random.new(each(0..20))
+  shot = random_shot(edit rng)
+  axes = shot.axes.map(axis => Axis {
+    ..axis,
+    max_speed: axis.max_speed * 9 / 10,
+    max_acceleration: axis.max_acceleration * 9 / 10,
+  })
+
+  met = match plan(with_random_marks(edit rng, Shot { ..shot, axes })) {
+    :ready(move) | :too_soon(move) => move.shot.keys
+  }
+
+  expect plan(Shot { ..shot, keys: met }) is :ready(_)
 }

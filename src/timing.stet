@@ -34,6 +34,21 @@ pub fn flat_out(leg: Leg, from_key: Size, to_key: Size, entry: F64) -> Timing {
   Timing { from_key, to_key, frames: frame_after(times[leg.cells.size]), profile, times }
 }
 
+// The profile has to take `frames`, apart from a rounding error, which this spreads over the leg.
+// If the leg has no cells, the crane just waits.
+pub fn exactly(
+  leg: Leg,
+  from_key: Size,
+  to_key: Size,
+  take profile: List<F64>,
+  frames: Frame,
+) -> Timing {
+  var times = times_along(leg, profile)
+  total = times[leg.cells.size]
+  for edit time in times[1..] { time = time / total * F64(frames) }
+  Timing { from_key, to_key, frames, profile, times }
+}
+
 // Returns the cell that the crane is in at `time`, counted from the leg's first.
 pub fn Timing.cell_at(self, time: F64) -> Int {
   require 0.0 <= time < @times[@times.size - 1]
