@@ -6,7 +6,9 @@
 // not only at its ends.
 import ./path { Cubic, Segment }
 
-pub const cells_per_segment = 512
+const cells_per_segment = 256
+const max_swing = 0.02  // how much of its limit an acceleration may change by across a cell
+const max_pieces = 8
 
 pub type Quantity = speed | acceleration
 
@@ -37,36 +39,86 @@ pub fn Ramp.reach(self, energy: F64) -> F64 { @gain * energy + @extra }
 // Returns the least energy from which this ramp reaches `energy`. It may be negative.
 pub fn Ramp.need(self, energy: F64) -> F64 { (energy - @extra) / @gain }
 
+fn Cap.holds_acceleration(self, energy: F64) -> Bool {
+  energy >= @energy and @bound?.quantity == :acceleration
+}
+
 fn Cap.lower(edit self, energy: F64, bound: Bound) {
   if energy < @energy { self = Cap { energy, bound } }
 }
 
 pub fn cut(segment: Segment, motors: [Motor]) -> List<Cell> {
   if segment.length == 0.0 { return [] }
+  List.filled_by(cells_per_segment, index => Cell(segment, motors, edge(index), edge(index + 1)))
+}
 
-  List.filled_by(cells_per_segment, index => {
-    (from, to) = (edge(index), edge(index + 1))
-    open = Cap { energy: F64.infinity(), bound: none }
-    var cell = Cell {
-      from,
-      to,
-      length: (to - from) * segment.length,
-      entry_cap: open,
-      exit_cap: open,
+// Splits each cell whose length costs `profile` time.
+pub fn refine(
+  take cells: List<Cell>,
+  profile: [F64],
+  segment: Segment,
+  motors: [Motor],
+) -> List<Cell> {
+  var refined = List<Cell>()
+  for at, cell in take cells {
+    pieces = cell.pieces_needed(segment, motors, profile[at], profile[at + 1])
+    if pieces == 1 {
+      refined.push(cell)
+      continue
     }
 
-    for axis, cubic in segment.axes {
-      if cubic.rise == 0.0 { continue }
-      gearing = cell.gearing(cubic, segment.length)
-      cell.limit_speed(gearing, motors[axis].speed, axis)
-      cell.limit_acceleration(gearing, motors[axis].acceleration, axis)
+    edges = List.filled_by(
+      pieces,
+      piece => cell.from + (cell.to - cell.from) * F64(piece) / F64(pieces),
+    ) + [cell.to]
+    for piece in 0..pieces {
+      refined.push(Cell(segment, motors, edges[piece], edges[piece + 1]))
     }
+  }
 
-    cell.cap_where_ramps_cross()
-    cell.forward = needed_ramps(cell.forward, cell.entry_cap, cell.exit_cap)
-    cell.backward = needed_ramps(cell.backward, cell.exit_cap, cell.entry_cap)
-    cell
-  })
+  refined
+}
+
+fn Cell.pieces_needed(self, segment: Segment, motors: [Motor], entry: F64, exit: F64) -> Int {
+  // Unlike a cap for speed, one for acceleration can be far lower than a shorter cell's would be.
+  if @entry_cap.holds_acceleration(entry) or @exit_cap.holds_acceleration(exit) {
+    return max_pieces
+  }
+
+  // A motor that's at its limit at one end of the cell falls short of it at the other.
+  push = (exit - entry) / (2.0 * @length)
+  var swing = 0.0
+  for axis, cubic in segment.axes {
+    if cubic.rise == 0.0 { continue }
+    Gearing { slopes, bends } = @gearing(cubic, segment.length)
+    change = (slopes.2 - slopes.0) * push + bends.1 * exit - bends.0 * entry
+    swing = max(swing, change.abs() / motors[axis].acceleration)
+  }
+
+  (swing / max_swing).ceil().to_int_clamped(1, max_pieces)
+}
+
+fn Cell.new(segment: Segment, motors: [Motor], from: F64, to: F64) -> Cell {
+  open = Cap { energy: F64.infinity(), bound: none }
+  var cell = Cell {
+    from,
+    to,
+    length: (to - from) * segment.length,
+    entry_cap: open,
+    exit_cap: open,
+  }
+
+  for axis, cubic in segment.axes {
+    if cubic.rise == 0.0 { continue }
+    gearing = cell.gearing(cubic, segment.length)
+    cell.limit_speed(gearing, motors[axis].speed, axis)
+    cell.limit_acceleration(gearing, motors[axis].acceleration, axis)
+  }
+
+  cell.cap_where_ramps_cross()
+  cell.forward = needed_ramps(cell.forward, cell.entry_cap, cell.exit_cap)
+  cell.backward = needed_ramps(cell.backward, cell.exit_cap, cell.entry_cap)
+  cell
 }
 
 // Cells are shortest near the keys, where the crane starts, stops and turns back.

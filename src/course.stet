@@ -15,6 +15,9 @@ pub data Course {
 // Rounding the positions would use up most of what this axis's limits allow in one frame.
 pub data LimitTooFine { axis: Text }
 
+// How many times the cells are split where the quickest move needs it.
+const refinements = 3
+
 // The share of each limit that's left unused, to cover rounding in the times of frames.
 const headroom = 1e-4
 
@@ -39,11 +42,24 @@ fn motor_of(axis: Axis, fps: F64) -> Motor {
 pub fn Course.new(shot: Shot) -> Course {
   motors = shot.axes.map(axis => motor_of(axis, shot.frames_per_second()))
   segments = path.fit(shot)
+  var course = assemble(segments, segments.map(segment => cells.cut(segment, motors)))
+  for _ in 0..refinements { course = refined(course, motors) }
+  course
+}
+
+fn refined(course: Course, motors: [Motor]) -> Course {
+  assemble(course.segments, List.filled_by(course.segments.size, key => {
+    leg = course.leg(key, key + 1)
+    cells.refine(leg.cells, leg.ceiling, course.segments[key], motors)
+  }))
+}
+
+fn assemble(segments: [Segment], take cells_by_segment: List<List<Cell>>) -> Course {
   stop = Cap { energy: 0.0, bound: none }
   var all_cells = List<Cell>(), key_boundaries: List<Size> = [0], caps: List<Cap> = [stop]
-  for segment in segments {
-    if segment.length == 0.0 { caps[all_cells.size] = stop }
-    for cell in take cells.cut(segment, motors) {
+  for segment_cells in take cells_by_segment {
+    if segment_cells.is_empty() { caps[all_cells.size] = stop }
+    for cell in take segment_cells {
       edit cap = caps[all_cells.size]
       if cell.entry_cap.energy < cap.energy { cap = cell.entry_cap }
       caps.push(cell.exit_cap)

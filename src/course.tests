@@ -113,9 +113,17 @@ fn plain_seconds(shot: Shot) -> F64 {
   seconds
 }
 
-test "the quickest move is within 1% of a plain version's on a much finer grid" {
+test "the quickest move is within 0.5% of a plain version's on a much finer grid" {
   var rng = random.new(each(0..40))
   shot = random_shot(edit rng)
   plain = plain_seconds(shot)
-  expect (quickest_seconds(shot) - plain).abs() <= 0.01 * plain
+  expect (quickest_seconds(shot) - plain).abs() <= 0.005 * plain
+}
+
+test "the crane keeps its speed through a key beyond which the track's slope grows a hundredfold" {
+  axes = [
+    axis_of("track", 99.0, 1.0, [0.0, 0.04, 4.0]),
+    axis_of("focus", 9.0, 9.0, [0.0, 0.0001, 0.0001]),
+  ]
+  expect 4.0 <= quickest_seconds(shot_of(axes)) <= 4.02
 }
