@@ -12,7 +12,7 @@ import ./shot_file { InvalidShot }
 import ./timing { TooLong }
 
 // Finds the quickest timing for a camera crane, or stretches it to hit the marks. Writes every
-// axis's position on each frame as CSV.
+// axis's position on each frame as CSV, and says on standard error what holds back each stretch.
 data Options {
   shot: cli.FileOrDash,  // the shot, as JSON, or - for standard input
   out: cli.File?,        // write the rows to this file, and not to standard output
@@ -24,7 +24,7 @@ type Failure = bad_input(Text) | too_soon(Text) | write_failed(Text)
 
 // Rows are only written for a move that the planner called ready, and never for a refusal's offer.
 claim before write_rows(move, _) {
-  any planner.plan(_) returned outcome { outcome == :ready(move) }
+  any planner.plan(_) returned outcome { outcome is :ready(ready, _) and ready == move }
 }
 
 claim never uses files except [files.read, read_shot, write_rows]
@@ -58,8 +58,9 @@ fn run(options: Options) {
   }
 
   match outcome {
-    :ready(move) => write_rows(move, options.out?.path()) catch e {
-      fail Failure.write_failed("{e}")
+    :ready(move, stretches) => {
+      write_rows(move, options.out?.path()) catch e { fail Failure.write_failed("{e}") }
+      io.print_error(report.summary(move, stretches))
     }
     :too_soon(offer) => fail Failure.too_soon(report.refusal(asked, offer.shot))
   }

@@ -20,15 +20,22 @@ const slide_rows = `
 
   `
 
+const slide_summary = `
+  The move ends on frame 4, after 4.00 s at 1 fps.
+  frames  held back by
+  0-4     the mark at key 2 "door" (track acceleration peaks at 50%)
+
+  `
+
 fn with_tool(scene: fn()) {
   scenarios.run(main, autostart: false, files: [("slide.json", slide), ("old.csv", "old")], scene)
 }
 
 test "the rows go to standard output, or to a file" with scenarios {
   with_tool(() => {
-    expect run_command("slide.json") == CommandResult { stdout: slide_rows }
+    expect run_command("slide.json") == CommandResult { stdout: slide_rows, stderr: slide_summary }
     expect run_command("-", input: slide).stdout == slide_rows
-    expect run_command("slide.json --out old.csv") == CommandResult {}
+    expect run_command("slide.json --out old.csv") == CommandResult { stderr: slide_summary }
     expect read_file("old.csv") == slide_rows
   })
 }

@@ -5,14 +5,15 @@ import ./safety { SafeMove }
 import ./sampling
 import ./schedule
 import ./shot { Shot }
+import ./stretches { Stretch }
 
 pub type Outcome =
-  | ready(SafeMove)
+  | ready(SafeMove, List<Stretch>)
   | too_soon(offer: SafeMove)  // a move for the same shot, with some of its marks later
 
 pub fn plan(shot: Shot) -> Outcome {
   // A move is for the very shot that was asked for, with its own limits and marks.
-  claim if succeeds and result is :ready(move) { move.shot == shot }
+  claim if succeeds and result is :ready(move, _) { move.shot == shot }
 
   // A refusal's frames work without any change to a limit, a key or the frame rate.
   claim if succeeds and result is :too_soon(offer) {
@@ -30,5 +31,6 @@ pub fn plan(shot: Shot) -> Outcome {
   move = safety.approve(workable, sampling.sample(workable, course, timings))
     else panic("the planned move failed its safety check")
 
-  if move.shot.keys == shot.keys { :ready(move) } else { :too_soon(move) }
+  if move.shot.keys != shot.keys { return :too_soon(move) }
+  :ready(move, stretches.find(course, timings))
 }

@@ -1,5 +1,73 @@
 // What the operator is told.
+import unicode
+import ./cells { Bound }
+import ./safety { SafeMove }
 import ./shot { Shot }
+import ./stretches { Stretch }
+
+// Says how long the move is, and what holds back each stretch.
+pub fn summary(move: SafeMove, all_stretches: [Stretch]) -> Text {
+  seconds = F64(move.last_frame()) / move.shot.frames_per_second()
+  fps = move.shot.fps.text().without_trailing_zeros()
+  heading =
+    "The move ends on frame {move.last_frame()}, after {seconds.to_fixed(2)} s at {fps} fps."
+  if all_stretches.is_empty() { return heading }
+
+  var rows: List<List<Text>> = [["frames", "held back by"]]
+  for stretch in all_stretches {
+    rows.push(["{stretch.from}-{stretch.to}", describe(move, stretch)])
+  }
+
+  "{heading}\n{unicode.format_table(rows, []).trim_end()}"
+}
+
+fn describe(move: SafeMove, stretch: Stretch) -> Text {
+  match stretch.cause {
+    :motor(bound) => limit_name(move.shot, bound)
+    :mark(key) => {
+      detail = if busiest(move, stretch) is some((bound, load)) {
+        "{limit_name(move.shot, bound)} peaks at {(100.0 * load).to_fixed(0)}%"
+      } else {
+        "holding still"
+      }
+
+      "the mark at {move.shot.label(key)} ({detail})"
+    }
+  }
+}
+
+fn limit_name(shot: Shot, bound: Bound) -> Text {
+  "{shot.axes[bound.axis].name} {bound.quantity.name}"
+}
+
+// Returns the limit that the stretch comes nearest to, and the share of it that's used. That's none
+// if nothing moves.
+fn busiest(move: SafeMove, stretch: Stretch) -> (Bound, F64)? {
+  fps = move.shot.frames_per_second()
+  var loads = List<(Bound, F64)>()
+  for index, axis in move.shot.axes {
+    track = move.rows.tracks[index]
+    var top_step = 0, top_change = 0
+    for frame in stretch.from..stretch.to {
+      step = track[frame + 1] - track[frame]
+      top_step = max(top_step, step.abs())
+      if frame > stretch.from {
+        top_change = max(top_change, (step - (track[frame] - track[frame - 1])).abs())
+      }
+    }
+
+    if top_step == 0 { continue }
+    loads.push((Bound { axis: index, quantity: :speed }, F64(top_step) * fps / F64(axis.max_speed)))
+    loads.push(
+      (
+        Bound { axis: index, quantity: :acceleration },
+        F64(top_change) * fps * fps / F64(axis.max_acceleration),
+      )
+    )
+  }
+
+  loads.max_by(load => load.1)
+}
 
 // Lists the marks that `offer` has moved.
 pub fn refusal(asked: Shot, offer: Shot) -> Text {

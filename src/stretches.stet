@@ -1,0 +1,63 @@
+// Splits a move into stretches, each held back by one limit of one motor, or by a mark.
+import ./cells { Bound, Cap, Ramp }
+import ./course { Course }
+import ./timing { Timing }
+
+pub type Cause = motor(Bound) | mark(key: Size)
+
+// It covers the steps from frame `from` to frame `to`.
+pub data Stretch { from: Size, to: Size, cause: Cause }
+
+pub fn find(course: Course, timings: [Timing]) -> List<Stretch> {
+  var found = List<Stretch>(), frame = 0
+  for timing in timings {
+    for step in 0..timing.frames {
+      cause = cause_of_step(course, timing, F64(step))
+      if edit found.last() is some(stretch) and stretch.cause == cause {
+        stretch.to += 1
+      } else {
+        found.push(Stretch { from: frame, to: frame + 1, cause })
+      }
+
+      frame += 1
+    }
+  }
+
+  found
+}
+
+// A step is judged by its middle. The move's last step may end early.
+fn cause_of_step(course: Course, timing: Timing, start: F64) -> Cause {
+  cell_count = timing.times.size - 1
+  if cell_count == 0 { return :mark(timing.to_key) }
+
+  // In the cell where one limit hands over to another, neither is reached, so its neighbors count.
+  at = timing.cell_at((start + min(start + 1.0, timing.times[cell_count])) / 2.0)
+  for cell in [at, at + 1, at - 1] {
+    if 0 <= cell < cell_count and reached_bound(course, timing, cell) is some(bound) {
+      return :motor(bound)
+    }
+  }
+
+  :mark(timing.to_key)
+}
+
+fn reached_bound(course: Course, timing: Timing, at: Int) -> Bound? {
+  index = course.key_boundaries[timing.from_key] + at
+  cell = course.cells[index]
+  (entry, exit) = (timing.profile[at], timing.profile[at + 1])
+  reached_ramp(cell.forward, entry, exit)
+    else reached_ramp(cell.backward, exit, entry)
+    else reached_cap(course.caps[index], entry)
+    else reached_cap(course.caps[index + 1], exit)
+}
+
+fn reached_ramp(ramps: [Ramp], near: F64, far: F64) -> Bound? {
+  ramps.first_where(ramp => is_at(far, ramp.reach(near)))?.bound
+}
+
+fn reached_cap(cap: Cap, energy: F64) -> Bound? {
+  if is_at(energy, cap.energy) { cap.bound } else { none }
+}
+
+fn is_at(energy: F64, most: F64) -> Bool { energy >= most * (1.0 - 1e-12) }
