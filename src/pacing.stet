@@ -3,7 +3,7 @@
 // A *pace* is a speed as a share of the quickest move's at the same point. At a steady pace, the
 // move looks like the quickest one played slowly, so it eases in and out.
 import ./course { Course }
-import ./leg { Leg }
+import ./leg { Leg, fastest_under }
 import ./schedule { Mark, Window }
 import ./search { nearest }
 import ./timing { Timing }
@@ -54,8 +54,8 @@ fn stretch(leg: Leg, frames: F64, entries: Window, wanted: F64, exit: F64) -> Li
   entry = choose_entry(leg, frames, entries, wanted, exit)
   floor = leg.slowest(entry, exit)
   ceiling = leg.fastest(min(floor[0], entries.high), exit)
-  cruise = nearest(0.0, 1.0, pace => leg.duration(paced(leg, floor, ceiling, pace)) <= frames)
-  paced(leg, floor, ceiling, cruise)
+  blend = Blend { leg, floor, ceiling, times: timing.times_along(leg, leg.ceiling) }
+  blend.profile(nearest(0.0, 1e30, cruise => leg.duration(blend.profile(cruise)) <= frames))
 }
 
 fn choose_entry(leg: Leg, frames: F64, entries: Window, wanted: F64, exit: F64) -> F64 {
@@ -73,10 +73,35 @@ fn choose_entry(leg: Leg, frames: F64, entries: Window, wanted: F64, exit: F64) 
   )
 }
 
-// Returns the profile between `floor` and `ceiling` that's nearest to a steady pace.
-fn paced(leg: Leg, floor: [F64], ceiling: [F64], cruise: F64) -> List<F64> {
-  List.filled_by(
-    floor.size,
-    at => min(ceiling[at], max(floor[at], leg.ceiling[at] * cruise * cruise)),
-  )
+// The profiles between a leg's slowest and its fastest, which have the same two ends.
+data Blend { leg: Leg, floor: [F64], ceiling: [F64], times: List<F64> }
+
+// The share of a leg over which the pace at a mark gives way to the leg's own. Changing it at once
+// would be within the limits, but would show as a jolt.
+const easing = 1.0 / 3.0
+
+// Aims for `cruise` times the quickest move's energy. As that goes up from 0, the result goes from
+// the floor to the ceiling.
+fn Blend.profile(self, cruise: F64) -> List<F64> {
+  last = @leg.cells.size
+  (entry, exit) = (@share_at_end(0, cruise), @share_at_end(last, cruise))
+  aims = List.filled_by(last + 1, at => {
+    progress = @times[at] / @times[last]
+    (end, distance) = if progress < 0.5 { (entry, progress) } else { (exit, 1.0 - progress) }
+    weight = min(1.0, distance / easing)
+    min(@ceiling[at], @leg.ceiling[at] * (weight * cruise + (1.0 - weight) * end))
+  })
+
+  var profile = fastest_under(@leg.cells, aims)
+  for at, edit energy in profile { energy = min(max(energy, @floor[at]), @ceiling[at]) }
+  profile
+}
+
+// Easing starts from at most ten times the cruising pace, so that a cruise of 0 gives the floor.
+fn Blend.share_at_end(self, at: Int, cruise: F64) -> F64 {
+  if @leg.ceiling[at] == 0.0 {
+    cruise
+  } else {
+    min(@ceiling[at] / @leg.ceiling[at], 100.0 * cruise)
+  }
 }

@@ -167,3 +167,11 @@ test "without marks, every stretch names a motor, and the rows show it at its li
 
   expect next == move.last_frame()
 }
+
+test "a change of pace at a mark is gentle when there's time" {
+  track = track_for([0.0, 3.0, 9.0], [(1, 240), (2, 480)])
+  for frame in 1..480 {
+    change = track[frame + 1] - 2 * track[frame] + track[frame - 1]
+    expect change.abs() * 24 * 24 < ticks(0.3)
+  }
+}

@@ -18,7 +18,8 @@ pub fn frame_after(time: F64) -> Frame {
   time.ceil().to_int(0, shot.max_frame) else fail TooLong {}
 }
 
-fn times_along(leg: Leg, profile: [F64]) -> List<F64> {
+// Returns when a profile passes each boundary.
+pub fn times_along(leg: Leg, profile: [F64]) -> List<F64> {
   var times: List<F64> = [0.0]
   for at, cell in leg.cells {
     times.push(times[at] + cell.duration(profile[at], profile[at + 1]))
