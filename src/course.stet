@@ -2,7 +2,7 @@
 import ./cells { Cap, Cell, Motor }
 import ./leg { Leg, fastest_under }
 import ./path { Segment }
-import ./shot { Axis, Shot }
+import ./shot { Axis, Shot, max_frame }
 
 pub data Course {
   segments: List<Segment>,
@@ -18,8 +18,17 @@ pub data LimitTooFine { axis: Text }
 // How many times the cells are split where the quickest move needs it.
 const refinements = 3
 
-// The share of each limit that's left unused, to cover rounding in the times of frames.
-const headroom = 1e-4
+// The share of each limit that's left unused, to cover rounding in the passes.
+const headroom = 1e-6
+
+// Returns how many ticks a row can be from the true path: half a tick, a rounding error in the
+// position, and the distance that's covered in a rounding error of the time. It mustn't depend on
+// the marks, or frames that were offered could stop working once they're asked for.
+fn row_error(travel: F64, speed: F64, acceleration: F64) -> F64 {
+  if travel == 0.0 { return 0.0 }
+  top_speed = min(speed, (2.0 * acceleration * travel).sqrt())
+  0.5 + F64.epsilon() * (32.0 * travel + 4.0 * F64(max_frame) * top_speed)
+}
 
 // Returns the limits to plan with. They're a little under the real ones, so that the rows keep
 // within those even after they've been rounded.
@@ -28,7 +37,7 @@ fn motor_of(axis: Axis, fps: F64) -> Motor {
   acceleration = F64(axis.max_acceleration) / (fps * fps)
 
   // A step is the difference of two positions, and a change of step counts four.
-  error = if axis.travel() == 0 { 0.0 } else { 0.5 + 32.0 * F64.epsilon() * F64(axis.travel()) }
+  error = row_error(F64(axis.travel()), speed, acceleration)
   if 2.0 * error > speed / 2.0 or 4.0 * error > acceleration / 2.0 {
     fail LimitTooFine { axis: axis.name }
   }

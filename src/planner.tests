@@ -175,3 +175,11 @@ test "a change of pace at a mark is gentle when there's time" {
     expect change.abs() * 24 * 24 < ticks(0.3)
   }
 }
+
+// This once failed the safety check, as the tiny segments' time was lost to rounding.
+test "keys that nearly touch are passed at speed, late in a very long leg" {
+  set_time_limit(120s)
+  keys = [0.0, 4673925.244662651, 4673925.2447250215, 4673925.244728795, 9965200.25008386]
+  axis = axis_of("track", 1e9, 6.640657045, keys)
+  expect plan(shot_of([axis], [(2, 3910420), (4, 3910420)])) is :too_soon(_)
+}

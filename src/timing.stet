@@ -18,11 +18,14 @@ pub fn frame_after(time: F64) -> Frame {
   time.ceil().to_int(0, shot.max_frame) else fail TooLong {}
 }
 
-// Returns when a profile passes each boundary.
+// Returns when a profile passes each boundary. The sum is compensated (Kahan's), since late in a
+// long leg, many short cells would each lose their duration to rounding, and the crane would skip.
 pub fn times_along(leg: Leg, profile: [F64]) -> List<F64> {
-  var times: List<F64> = [0.0]
+  var times: List<F64> = [0.0], lost = 0.0
   for at, cell in leg.cells {
-    times.push(times[at] + cell.duration(profile[at], profile[at + 1]))
+    duration = cell.duration(profile[at], profile[at + 1]) + lost
+    times.push(times[at] + max(duration, 0.0))
+    lost = duration - (times[at + 1] - times[at])
   }
 
   times
