@@ -1,0 +1,95 @@
+#!/usr/bin/env python3
+"""Runs large shots through the built program, and checks the rows as they were printed."""
+import json
+import math
+import os
+import re
+import subprocess
+from decimal import Decimal
+
+
+def run(shot):
+    command = [os.environ["PROGRAM"], "-", "--out", "rows.csv"]
+    return subprocess.run(command, input=json.dumps(shot), capture_output=True, text=True)
+
+
+def exact(number):
+    return Decimal(repr(number))
+
+
+def check_rows(shot):
+    result = run(shot)
+    assert result.returncode == 0, result.stderr
+    with open("rows.csv") as file:
+        header, *rows = (line.rstrip("\n").split(",") for line in file)
+    assert header == ["frame"] + [axis["name"] for axis in shot["axes"]]
+    assert [int(row[0]) for row in rows] == list(range(len(rows)))
+    assert f"ends on frame {len(rows) - 1}," in result.stderr
+
+    fps = exact(shot["fps"])
+    for column, axis in enumerate(shot["axes"], 1):
+        track = [Decimal(row[column]) for row in rows]
+        steps = [0] + [after - before for before, after in zip(track, track[1:])] + [0]
+        changes = [after - before for before, after in zip(steps, steps[1:])]
+        assert max(map(abs, steps)) * fps <= exact(axis["max_speed"])
+        assert max(map(abs, changes)) * fps * fps <= exact(axis["max_acceleration"])
+        for key in shot["keys"]:
+            if "frame" in key:
+                assert track[key["frame"]] == exact(key["at"][axis["name"]])
+
+
+def check_refused_then_accepted(shot):
+    result = run(shot)
+    assert result.returncode == 1, result.stderr
+    for key, frame in re.findall(r"key (\d+) .*; frame (\d+) would work", result.stderr):
+        shot["keys"][int(key) - 1]["frame"] = int(frame)
+    check_rows(shot)
+
+
+def winding_shot(key_count):
+    names = ["track", "swing", "boom", "pan", "tilt", "roll"]
+    return {
+        "fps": 23.976,
+        "axes": [{"name": name, "max_speed": 1.5, "max_acceleration": 1} for name in names],
+        "keys": [
+            {"at": {name: round(3 * math.sin(key * (0.5 + 0.09 * index) + index), 6)
+                    for index, name in enumerate(names)}}
+            for key in range(key_count)
+        ],
+    }
+
+
+def test_a_thousand_keys():
+    shot = winding_shot(1000)
+    check_rows(shot)
+    for index, key in enumerate(shot["keys"]):
+        key["frame"] = 40 * index
+    check_refused_then_accepted(shot)
+
+
+def test_a_mark_on_every_frame():
+    # These marks speed up at 0.4 m/s², which the motor can follow.
+    keys = [{"at": {"track": round(0.2 * (frame / 24) ** 2, 9)}, "frame": frame} for frame in range(200)]
+    axis = {"name": "track", "max_speed": 30, "max_acceleration": 0.5}
+    shot = {"fps": 24, "axes": [axis], "keys": keys + [{"at": {"track": 30}}]}
+    check_rows(shot)
+
+    # To dawdle before the last of them, it has to slow down over many marks.
+    keys[-1]["frame"] = 5000
+    check_refused_then_accepted(shot)
+
+
+def test_the_longest_move():
+    shot = winding_shot(4)
+    shot["axes"] = shot["axes"][:1]
+    shot["keys"] = [{"at": {"track": key["at"]["track"]}} for key in shot["keys"]]
+    shot["keys"][-1]["frame"] = 10_000_000
+    assert run(shot).returncode == 0
+    with open("rows.csv", "rb") as file:
+        assert sum(1 for _ in file) == 10_000_002
+    os.remove("rows.csv")
+
+
+test_a_thousand_keys()
+test_a_mark_on_every_frame()
+test_the_longest_move()
