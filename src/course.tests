@@ -1,4 +1,3 @@
-import arrays
 import math
 import random
 import ./samples { axis_of, random_shot, shot_of }
@@ -60,9 +59,10 @@ fn allowed_push(shot: Shot, segment: Segment, part: F64, energy: F64) -> (F64, F
     turning = segment.axes[index].bend(part) / segment.length.powi(2) * energy
     if slope.abs() * energy.sqrt() > F64(axis.max_speed) { return none }
     if slope == 0.0 { continue }
-    ends = arrays.map([-1.0, 1.0], sign => (sign * F64(axis.max_acceleration) - turning) / slope)
-    low = max(low, min(ends[0], ends[1]))
-    high = min(high, max(ends[0], ends[1]))
+    limit = F64(axis.max_acceleration)
+    (one, other) = ((-limit - turning) / slope, (limit - turning) / slope)
+    low = max(low, min(one, other))
+    high = min(high, max(one, other))
   }
 
   if low <= high { (low, high) } else { none }

@@ -58,6 +58,8 @@ fn stretch(leg: Leg, frames: F64, entries: Window, wanted: F64, exit: F64) -> Li
   blend.profile(nearest(0.0, 1e30, cruise => leg.duration(blend.profile(cruise)) <= frames))
 }
 
+// Raises `wanted` until the leg can be quick enough, then lowers it until it can be slow enough.
+// It may end up below what `exit` needs as a run-up, and then the slowest profile starts higher.
 fn choose_entry(leg: Leg, frames: F64, entries: Window, wanted: F64, exit: F64) -> F64 {
   most = leg.fastest(entries.high, exit)[0]
   least = min(most, leg.slowest(entries.low, exit)[0])
