@@ -16,3 +16,21 @@
 4. The crane passes the keys in their order. It never backs up, and never swings beyond a key.
 5. A mark that comes too soon is refused, no rows are written, and the frames that are offered work.
 6. No time is wasted: without marks, some motor is at its limit all the way, and the report names it.
+
+## Other rules
+- The path depends on the keys' positions alone. An axis with the same position at two keys in a row
+  stays still between them.
+- A refusal only moves marks later, and never reorders them. When just one mark is too soon to reach,
+  its frame is the earliest that the solver can meet. When marks have to make room for each other,
+  the frames work but may not be the earliest.
+- Marks on a repeated key may share a frame.
+- The solver keeps a hair under each limit, so a move that would take exactly 48 frames takes 49.
+- If the last key isn't a mark, the last row is the first frame on which the crane has stopped.
+- Positions are rounded to nine decimal places, and limits are rounded down to nine. Neither may be
+  beyond a billion. The frame rate has at most three places, and is at most 1,000,000.
+- A move can't run past frame 10,000,000, where floats get too coarse to time it.
+- A moving axis is refused if rounding its rows could use up half of what a limit allows in one
+  frame. At 24 fps, that's an acceleration under about 0.0000023, or more if it travels millions.
+- An unknown field or axis in the shot is refused, as are two axes of one name, an axis named "frame"
+  and an `--out` that's the shot itself.
+- `--out` is replaced whole or not at all.
