@@ -1,6 +1,6 @@
 import random
 import ./cells { Bound }
-import ./samples { axis_of, random_shot, shot_of, ticks }
+import ./samples { axis_of, coarse_shot, random_shot, shot_of, ticks }
 import ./shot { Axis, Frame }
 import ./timing { TooLong }
 
@@ -104,6 +104,13 @@ test "any marks are met, or refused with later frames that are then accepted" (s
   set_time_limit(120s)
   var rng = random.new(seed)
   shot = random_shot(edit rng)
+  check_marks(with_random_marks(edit rng, shot))
+}
+
+test "keys are passed however few or coarse the rows are" (seed: u32) {
+  set_time_limit(120s)
+  var rng = random.new(seed)
+  shot = coarse_shot(edit rng)
   check_marks(with_random_marks(edit rng, shot))
 }
 

@@ -43,6 +43,37 @@ spec fn approaches(axis: Axis, arrivals: [Size], track: [Position], key: Int) ->
   }
 }
 
+// Returns how far an axis travels from the last row before a key to that key, by way of any other
+// keys that it passes in the same frame.
+spec fn way_to(axis: Axis, arrivals: [Size], track: [Position], key: Int) -> Int {
+  claim if 0 <= key < arrivals.size and key < axis.keys.size {
+    result >= (axis.keys[key] - position(track, arrivals[key] - 1)).abs()
+  }
+
+  if not (0 <= key < arrivals.size and key < axis.keys.size) { return 0 }
+  if key > 0 and arrivals[key - 1] == arrivals[key] {
+    way_to(axis, arrivals, track, key - 1) + (axis.keys[key] - axis.keys[key - 1]).abs()
+  } else {
+    (axis.keys[key] - position(track, arrivals[key] - 1)).abs()
+  }
+}
+
+// Most keys are passed between two rows, so those have to leave the motor time to go by way of it.
+// - The whole way from one row to the other is no more than the axis can travel in a frame.
+// - A key that's beyond both rows is near enough to turn back from. A motor can turn back from 1/8
+//   of a frame's acceleration, and the rounding that src/course.stet allows adds up to 1/16.
+spec fn passes(axis: Axis, rate: Int, arrivals: [Size], track: [Position], key: Int) -> Bool {
+  0 <= key < arrivals.size and key < axis.keys.size and {
+    (before, after) = (position(track, arrivals[key] - 1), position(track, arrivals[key]))
+    goal = axis.keys[key]
+    way = way_to(axis, arrivals, track, key) + (after - goal).abs()
+    beyond = max(goal - max(before, after), min(before, after) - goal)
+    (arrivals[key] > 0 or goal == after)
+      and way * rate <= axis.max_speed * 1000
+      and 16 * beyond * rate * rate <= 3 * axis.max_acceleration * 1_000_000
+  }
+}
+
 spec fn is_safe_track(shot: Shot, arrivals: [Size], axis: Axis, track: [Position]) -> Bool {
   is_in_order(shot, arrivals)
     and axis.keys.size == shot.keys.size
@@ -51,6 +82,7 @@ spec fn is_safe_track(shot: Shot, arrivals: [Size], axis: Axis, track: [Position
     and track[track.size - 1] == axis.keys[axis.keys.size - 1]
     and (every frame in 0..track.size { is_within_limits_at(axis, shot.fps.units, track, frame) })
     and (every key in 0..arrivals.size { approaches(axis, arrivals, track, key) })
+    and (every key in 0..arrivals.size { passes(axis, shot.fps.units, arrivals, track, key) })
     and every key in 0..arrivals.size {
       if shot.keys[key].frame is some(frame) {
         arrivals[key] == frame and position(track, frame) == axis.keys[key]
@@ -76,6 +108,24 @@ pub fn approve(take shot: Shot, take rows: Rows) -> SafeMove? {
   }
 
   SafeMove { shot, rows }
+}
+
+// No key is skipped: every axis has a row within half a frame's travel of each of its keys.
+pub proof fn no_key_is_skipped(move: SafeMove, index: Size, key: Size) {
+  require index < move.shot.axes.size, key < move.shot.keys.size
+
+  spec axis = move.shot.axes[index]
+  claim any row in move.rows.tracks[index] {
+    2 * (row - axis.keys[key]).abs() * move.shot.fps.units <= axis.max_speed * 1000
+  }
+
+  spec track = move.rows.tracks[index]
+  spec arrival = move.rows.arrivals[key]
+  prove is_safe_track(move.shot, move.rows.arrivals, axis, track)
+  prove passes(axis, move.shot.fps.units, move.rows.arrivals, track, key)
+  prove 2 * (track[arrival] - axis.keys[key]).abs() * move.shot.fps.units <= axis.max_speed * 1000
+    or 2 * (track[max(arrival - 1, 0)] - axis.keys[key]).abs() * move.shot.fps.units
+      <= axis.max_speed * 1000
 }
 
 pub fn SafeMove.last_frame(self) -> Size { @rows.arrivals[@rows.arrivals.size - 1] }
@@ -105,7 +155,7 @@ fn check_track(shot: Shot, arrivals: [Size], axis: Axis, track: [Position]) -> B
     }
   }
 
-  true
+  check_passes(axis, shot.fps.units, arrivals, track)
 }
 
 fn check_limits(axis: Axis, rate: Int, track: [Position], frame: Int) -> Bool {
@@ -127,6 +177,34 @@ fn check_approach(axis: Axis, arrivals: [Size], track: [Position], key: Int) -> 
   for frame in start..arrivals[key] {
     last = if frame == start { axis.keys[max(key - 1, 0)] } else { track[frame - 1] }
     if track[frame] < min(last, goal) or track[frame] > max(last, goal) { return false }
+  }
+
+  true
+}
+
+fn check_passes(axis: Axis, rate: Int, arrivals: [Size], track: [Position]) -> Bool {
+  require 0 < rate <= 1_000_000_000, axis.keys.size == arrivals.size
+  proved require every arrival in arrivals { arrival < track.size }
+  claim result == every key in 0..arrivals.size { passes(axis, rate, arrivals, track, key) }
+
+  var way: i128 = 0
+  for key, arrival in arrivals {
+    invariant way == way_to(axis, arrivals, track, key - 1)
+    invariant every earlier in 0..key { passes(axis, rate, arrivals, track, earlier) }
+
+    (before, after, goal) = (track[max(arrival - 1, 0)], track[arrival], axis.keys[key])
+    if key > 0 and arrivals[key - 1] == arrival {
+      way += (goal - axis.keys[key - 1]).abs()
+    } else {
+      way = (goal - before).abs()
+    }
+
+    beyond = max(goal - max(before, after), min(before, after) - goal)
+    is_passed = (arrival > 0 or goal == after)
+      and (way + (after - goal).abs()) * rate <= i128(axis.max_speed) * 1000
+      and 16 * i128(beyond) * rate * rate <= 3 * i128(axis.max_acceleration) * 1_000_000
+    prove is_passed == passes(axis, rate, arrivals, track, key)
+    if not is_passed { return false }
   }
 
   true

@@ -1,4 +1,5 @@
-import ./shot { Key }
+import ./samples { shot_of }
+import ./shot { Key, Limit }
 
 // At 2 frames a second, this axis may move 3 ticks in a frame, and change that by 2.
 fn is_approved(
@@ -48,4 +49,42 @@ test "a missing or extra row, a wrong end and keys out of order are rejected" {
   expect not is_approved([1, 2, 5, 8, 10], [0, 2, 4])
   expect not is_approved([0, 2, 5, 8, 10], [3, 2, 4])
   expect not is_approved([0, 2, 5, 8, 10], [0, 4])
+}
+
+// At one frame a second, the limits are in ticks and frames.
+fn is_route_approved(
+  keys: [Position],
+  track: [Position],
+  arrivals: [Size],
+  speed: Limit = 1_000_000,
+  acceleration: Limit = 1_000_000,
+) -> Bool {
+  axis = Axis { name: "track", max_speed: speed, max_acceleration: acceleration, keys }
+  approve(shot_of([axis], fps: 1), Rows { arrivals, tracks: [copy track] }) is not none
+}
+
+test "a move that never leaves the start hasn't passed a key that's elsewhere" {
+  expect not is_approved([0], [0, 0, 0], keys: [0, each(500, 1, -1), 0])
+  expect not is_approved([0, 0], [0, each(0, 1), 1], keys: [0, 500, 0])
+  expect not is_route_approved([0, 1, 0], [0], [0, 0, 0])
+  expect is_approved([0], [0, 0, 0], keys: [0, 0, 0])
+}
+
+test "a key between two rows has to be within the motor's speed" {
+  way = each(1, -1)
+  track: List<Position> = [0, 4 * way, 5 * way, 0]
+  expect is_route_approved([0, 7 * way, 0], track, [0, 2, 3], speed: 5)
+  expect not is_route_approved([0, 8 * way, 0], track, [0, 2, 3], speed: 6)
+}
+
+test "the keys that are passed in one frame share its travel" {
+  expect is_route_approved([0, 2, 0, 2, 0], [0, 0], [0, 1, 1, 1, 1], speed: 8)
+  expect not is_route_approved([0, 2, 0, 2, 0], [0, 0], [0, 1, 1, 1, 1], speed: 7)
+}
+
+test "however fast a motor is, it can't turn back short of a key" {
+  way = each(1, -1)
+  track: List<Position> = [0, 10 * way, 10 * way, 0]
+  expect is_route_approved([0, 13 * way, 0], track, [0, 2, 3], acceleration: 16)
+  expect not is_route_approved([0, 14 * way, 0], track, [0, 2, 3], acceleration: 16)
 }

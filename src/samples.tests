@@ -39,3 +39,24 @@ pub fn random_shot(edit rng: random.Rng) -> Shot {
 
   shot_of(axes, fps: if rng.chance(0.5) { 24 } else { 59.94 })
 }
+
+// Returns a shot without marks whose rows say little about its path. It may pass several keys in a
+// frame, and an axis may travel a few ticks, where rounding uses up much of a limit, or millions of
+// units, where floats are coarser than a tick.
+pub fn coarse_shot(edit rng: random.Rng) -> Shot {
+  (steps, frames_per_key) = (rng.between(1, 8), 10.0.pow(3.0 * rng.float() - 1.5))
+  var axes = List<Axis>()
+  for index in 0..rng.between(1, 3) {
+    scale = [1e-8, 1e-7, 1.0, 1e7][rng.below(4)]
+    var keys: List<F64> = [0.0]
+    for step in 0..steps { keys.push(keys[step] + scale * (2.0 * rng.float() - 1.0)) }
+
+    speed = scale / frames_per_key
+    acceleration = speed / frames_per_key * 10.0.pow(3.0 * rng.float() - 1.0)
+
+    // These are the least and the greatest limits that the program accepts.
+    axes.push(axis_of("axis{index}", speed.clamp(3e-9, 1e9), acceleration.clamp(5e-9, 1e9), keys))
+  }
+
+  shot_of(axes, fps: 1)
+}
