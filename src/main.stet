@@ -62,7 +62,7 @@ fn run(options: Options) {
       write_rows(move, options.out?.path()) catch e { fail Failure.write_failed("{e}") }
       io.print_error(report.summary(move, stretches))
     }
-    :too_soon(offer) => fail Failure.too_soon(report.refusal(asked, offer.shot))
+    :too_soon(offer) => fail Failure.too_soon(report.refusal(asked, offer.shot).join("\n"))
   }
 }
 

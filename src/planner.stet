@@ -4,7 +4,7 @@ import ./pacing
 import ./safety { SafeMove }
 import ./sampling
 import ./schedule
-import ./shot { Shot }
+import ./shot { Shot, is_offer_for }
 import ./stretches { Stretch }
 
 pub type Outcome =
@@ -15,10 +15,8 @@ pub fn plan(shot: Shot) -> Outcome {
   // A move is for the very shot that was asked for, with its own limits and marks.
   claim if succeeds and result is :ready(move, _) { move.shot == shot }
 
-  // A refusal's frames work without any change to a limit, a key or the frame rate.
-  claim if succeeds and result is :too_soon(offer) {
-    offer.shot.axes == shot.axes and offer.shot.fps == shot.fps
-  }
+  // A refusal comes with a safe move that differs only in having some marks later.
+  claim if succeeds and result is :too_soon(offer) { is_offer_for(shot, offer.shot) }
 
   course = Course(shot)
   marks = schedule.workable_marks(shot, course)

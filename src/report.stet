@@ -2,7 +2,7 @@
 import unicode
 import ./cells { Bound }
 import ./safety { SafeMove }
-import ./shot { Shot }
+import ./shot { Shot, is_offer_for }
 import ./stretches { Stretch }
 
 // Says how long the move is, and what holds back each stretch.
@@ -70,16 +70,30 @@ fn busiest(move: SafeMove, stretch: Stretch) -> (Bound, F64)? {
 }
 
 // Lists the marks that `offer` has moved.
-pub fn refusal(asked: Shot, offer: Shot) -> Text {
+pub fn refusal(asked: Shot, offer: Shot) -> List<Text> {
+  proved require is_offer_for(asked, offer)
+
+  // Every mark that was moved is named with its new frame, so a refusal always names a frame.
+  claim result.size > 0
+  claim every index, key in asked.keys {
+    if key.frame is some(frame) and offer.keys[index].frame is some(later) and later != frame {
+      result.has(too_soon_line(asked.label(index), frame, later))
+    }
+  }
+
   var lines = List<Text>()
   for index, key in asked.keys {
     if key.frame is some(frame) and offer.keys[index].frame is some(later) and later != frame {
-      lines.push(
-        "crane: {asked.label(index)} comes too soon at frame {frame}; frame {later} would work"
-      )
+      lines.push(too_soon_line(asked.label(index), frame, later))
     }
   }
 
   if lines.size > 1 { lines.push("crane: use all of these frames together") }
-  lines.join("\n")
+  lines
+}
+
+fn too_soon_line(label: Str, frame: Int, later: Int) -> Text {
+  claim result.ends_with("frame {later} would work")
+
+  "crane: {label} comes too soon at frame {frame}; frame {later} would work"
 }

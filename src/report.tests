@@ -4,7 +4,7 @@ import ./samples { axis_of, shot_of }
 fn lines_for(shot: Shot) -> List<Text> {
   text = match planner.plan(shot) {
     :ready(move, found) => summary(move, found)
-    :too_soon(offer) => refusal(shot, offer.shot)
+    :too_soon(offer) => refusal(shot, offer.shot).join("\n")
   }
 
   text.lines().map(line => "{line}")

@@ -5,7 +5,7 @@
 import ./course { Course }
 import ./leg { Leg }
 import ./search { nearest, nearest_int }
-import ./shot { Frame, Shot }
+import ./shot { Frame, Shot, max_frame }
 import ./timing { frame_after }
 
 // A range of energies.
@@ -20,9 +20,21 @@ type Reach =
 
 const at_rest = Window { low: 0.0, high: 0.0 }
 
+// After the start of the move, each is one of the shot's marks, on its own frame or a later one.
+pub spec fn are_no_earlier(shot: Shot, marks: [Mark]) -> Bool {
+  every at in 1..marks.size {
+    marks[at].key < shot.keys.size
+      and shot.keys[marks[at].key].frame is some(asked)
+      and marks[at].frame >= asked
+  }
+}
+
 // Returns the start of the move, and then the shot's marks, on frames that can all be met. If the
 // shot's own can be, those are returned. Otherwise some are later, and none is earlier.
 pub fn workable_marks(shot: Shot, course: Course) -> List<Mark> {
+  claim if succeeds { are_no_earlier(shot, result) }
+  claim terminates
+
   var marks: List<Mark> = [Mark { key: 0, frame: 0, window: at_rest }]
   for index, key in shot.keys {
     if key.frame is some(frame) { marks.push(Mark { key: index, frame, window: at_rest }) }
@@ -30,23 +42,33 @@ pub fn workable_marks(shot: Shot, course: Course) -> List<Mark> {
 
   var at = 1
   while at < marks.size {
+    invariant are_no_earlier(shot, marks)
+    decreases (marks.sum(mark => max_frame - mark.frame), marks.size - at)
+
     match reach(course, marks[at - 1], marks[at]) {
       :on_time(window) => {
         marks[at].window = window
         at += 1
       }
       :too_soon(quickest) => {
-        marks[at].frame = frame_after(F64(marks[at - 1].frame) + quickest.ceil())
+        marks[at].delay_to(frame_after(F64(marks[at - 1].frame) + quickest.ceil()))
       }
       :too_late => {
         // The move starts at rest, so the first mark is never too late.
         at -= 1
-        marks[at].frame = frame_to_slow_down(course, marks[at - 1], marks[at], marks[at + 1])
+        marks[at].delay_to(frame_to_slow_down(course, marks[at - 1], marks[at], marks[at + 1]))
       }
     }
   }
 
   marks
+}
+
+// The frame comes from floats. If they went wrong, this stops the search from going in circles.
+fn Mark.delay_to(edit self, frame: Frame) {
+  require frame > @frame
+
+  @frame = frame
 }
 
 // Returns the first later frame for `mark` that lets the crane pass it slowly enough for `next`.

@@ -29,6 +29,30 @@ pub data Key { name: Text?, frame: Frame? }
 pub data Shot { fps: FrameRate, axes: List<Axis>, keys: List<Key> }
   where keys.size >= 1, every axis in axes { axis.keys.size == keys.size }
 
+// The same keys are marks in both, and none is earlier in `later`. Nothing else differs.
+pub spec fn only_delays_marks(asked: Shot, later: Shot) -> Bool {
+  later.fps == asked.fps
+    and later.axes == asked.axes
+    and later.keys.size == asked.keys.size
+    and every index, key in asked.keys { is_same_or_later(key, later.keys[index]) }
+}
+
+pub spec fn is_same_or_later(asked: Key, later: Key) -> Bool {
+  later.name == asked.name
+    and if asked.frame is some(frame) {
+      later.frame is some(offered) and offered >= frame
+    } else {
+      later.frame is none
+    }
+}
+
+// An offer keeps every mark, adds none, moves none earlier, and moves at least one.
+pub spec fn is_offer_for(asked: Shot, offer: Shot) -> Bool {
+  only_delays_marks(asked, offer) and any index, key in asked.keys {
+    key.frame is some(frame) and offer.keys[index].frame is some(offered) and offered > frame
+  }
+}
+
 // Returns the distance between the axis's lowest and highest keys.
 pub fn Axis.travel(self) -> Int {
   highest = @keys.max() else panic("a shot has a key")
