@@ -22,12 +22,46 @@ Options is cli.Cli { shot as "SHOT", out as "-o --out FILE" }
 
 type Failure = bad_input(Text) | too_soon(Text) | write_failed(Text)
 
-// Rows are only written for a move that the planner called ready, and never for a refusal's offer.
-claim before write_rows(move, _) {
-  any planner.plan(_) returned outcome { outcome is :ready(ready, _) and ready == move }
+// This is the shot that was parsed from the input that the command line names.
+spec fn was_read(asked: Shot) -> Bool {
+  any shot_file.parse(_) returned parsed { parsed == asked }
 }
 
-claim never uses files except [files.read, read_shot, write_rows]
+claim before io.reader_or_stdin(path) {
+  any cli.read<Options>(_, _, _, _, _) returned options { path == options.shot.path() }
+}
+
+claim before io.Reader.read_all(input, _) {
+  any io.reader_or_stdin(_) returned opened { identical(opened, input) }
+}
+
+claim before shot_file.parse(source) {
+  not shot_file.parse called and any io.Reader.read_all(_, _) returned bytes { bytes == source }
+}
+
+// Rows are only written for a safe move of that very shot, so never for a refusal's offer. They're
+// written once, and where the command line says.
+claim before write_rows(move, _) { was_read(move.shot) and not write_rows called }
+
+claim before write_rows(_, out) {
+  any cli.read<Options>(_, _, _, _, _) returned options { out == options.out?.path() }
+}
+
+// The report is about the move that was written, with the stretches that were planned for it.
+claim before report.summary(move, found) {
+  write_rows(move: move) returned _ and any planner.plan(_) returned outcome {
+    outcome is :ready(ready, planned) and ready == move and planned == found
+  }
+}
+
+// A refusal is about the shot that was read, and its frames are those of a safe move.
+claim before report.refusal(asked, offer) {
+  was_read(asked)
+    and any planner.plan(_) returned outcome { outcome is :too_soon(move) and move.shot == offer }
+}
+
+claim never uses files except [files.read, write_rows]
+claim never uses Stdout except [cli.read, cli.report, write_rows]
 
 fn read_shot(options: Options) -> Shot {
   if options.shot.path() is some(input) and options.out is some(out) {
@@ -71,6 +105,15 @@ fn complain(exit_code: u8, message: Str) -> u8 {
 }
 
 fn main() -> u8 {
+  // Once the command line is accepted, it exits with 0 just when it has written the rows, and with
+  // 1 just when it has refused a mark. Then it prints the refusal, and writes nothing.
+  claim not run called or (result == 0) == (write_rows returned _)
+  claim not run called or (result == 1) == (planner.plan returned :too_soon(_))
+  claim not planner.plan returned :too_soon(_)
+    or (write_rows never called and any report.refusal(_, _) returned lines {
+      any io.print_error(text) returned _ { text == lines.join("\n") }
+    })
+
   options = cli.read<Options>("crane") catch e { return cli.report(e) }
   run(options) catch failure {
     return match failure {
