@@ -1,4 +1,5 @@
 // Reads a shot from JSON, and refuses one that doesn't make sense.
+import decimal
 import json { Json }
 import ./shot { Axis, Frame, FrameRate, Key, Limit, Position, Shot, Units, key_label }
 
@@ -6,8 +7,11 @@ pub data InvalidShot { message: Text }
 
 type Name = Text where is_name(it), "must be printable and not blank"
 
-data AxisEntry { name: Name, max_speed: F64, max_acceleration: F64 }
-data KeyEntry { name: Name?, at: Map<Text, F64>, frame: Frame? }
+// A number as it was written.
+type Number = json.RawJson where decimal.split(it.text()) is not none, "must be a number"
+
+data AxisEntry { name: Name, max_speed: Number, max_acceleration: Number }
+data KeyEntry { name: Name?, at: Map<Text, Number>, frame: Frame? }
 data ShotFile { fps: FrameRate, axes: List<AxisEntry>, keys: List<KeyEntry> }
 
 ShotFile is Json
@@ -76,13 +80,29 @@ fn read_axis(entry: AxisEntry, keys: [KeyEntry]) -> Axis {
   }
 }
 
-fn read_limit(value: F64, subject: Str) -> Limit {
+fn read_limit(value: Number, subject: Str) -> Limit {
   to_limit(value) else fail InvalidShot { message: "{subject} must be 0.000000001 to 1000000000" }
 }
 
-fn to_position(value: F64) -> Position? {
-  Position.of((try Units.from_float(value, :half_even)).units)
-}
+fn to_position(value: Number) -> Position? { to_ticks(value, :half_even) }
 
 // A limit is rounded down, so that rounding never relaxes it.
-fn to_limit(value: F64) -> Limit? { Limit.of((try Units.from_float(value, :down)).units) }
+fn to_limit(value: Number) -> Limit? { Limit.of(try to_ticks(value, :toward_zero)) }
+
+type Rounding = half_even | toward_zero
+
+// This works on the digits as they're written, since a float can't hold all nineteen of them.
+fn to_ticks(value: Number, rounding: Rounding) -> Position? {
+  written = try decimal.split(value.text())
+  (digits, scale) = written.significant()
+  whole_digits = digits.size + scale + Units.places
+  if whole_digits < 0 { return 0 }
+  if whole_digits > 19 { return none }
+
+  kept = digits.first_bytes(whole_digits)
+  ticks = try Position.of(try "0{kept.pad_end(whole_digits, '0')}".to_int())
+  dropped = digits[kept.size..]
+  rounds_up = rounding == :half_even and (dropped > "5" or (dropped == "5" and ticks % 2 == 1))
+  size = if rounds_up { ticks + 1 } else { ticks }
+  Position.of(if written.is_negative { -size } else { size })
+}

@@ -31,6 +31,44 @@ test "extra digits round a position to the nearest tick, and a limit down" {
   expect parse(sample.replace("0.3", "0.2999999999")).axes[0].max_speed == 299_999_999
 }
 
+fn position_from(number: Str) -> Int { parse(sample.replace("1.1", number)).axes[0].keys[1] }
+fn speed_from(number: Str) -> Int { parse(sample.replace("0.3", number)).axes[0].max_speed }
+
+// These were once read as floats, which moved the mark and relaxed the limits.
+test "a number keeps more digits than a float has" {
+  expect position_from("9965200.250083861") == 9_965_200_250_083_861
+  expect speed_from("999999999.999999999") == 999_999_999_999_999_999
+  expect speed_from("0.29999999999999999") == 299_999_999
+}
+
+test "any position or limit is read exactly, with a point or an exponent" (
+  position: Position,
+  limit: Limit,
+) {
+  expect position_from("{Units.units(position)}") == position
+  expect position_from("{Units.units(position)}4999") == position
+  expect position_from("{position}e-9") == position
+  expect speed_from("{Units.units(limit)}9999") == limit
+}
+
+test position_from {
+  "0.0000000005"     => 0
+  "0.00000000050001" => 1
+  "0.00000000009"    => 0
+  "-1.5e-9"          => -2
+  "2.50E-9"          => 2
+  "-0"               => 0
+  "0e99999"          => 0
+  "7e-99999"         => 0
+  "-1e+9"            => -1_000_000_000_000_000_000
+}
+
+test "a position that's too large, or isn't a number, is refused" {
+  expect refusal("1.1", each("1000000000.000000001", "-1000000000.0000000006", "9.9e9", "1e99999"))
+    == `key 2 "door": "track" must be -1000000000 to 1000000000`
+  expect refusal("1.1", each(`"1.1"`, `"NaN"`, "true")).contains("must be a number")
+}
+
 test "a mistake is refused with its place" {
   expect refusal(`"pan": 20, `, "") == `key 2 "door": "pan" has no position`
   expect refusal(`"pan": -10.5`, `"tilt": 1`) == `key 1: no axis is named "tilt"`
