@@ -20,7 +20,34 @@ fn is_name(text: Str) -> Bool {
   not text.is_blank() and text.chars.all(c => c >= ' ' and not c.is_unsafe_to_print())
 }
 
+// The axis has the entry's name and limits, and the position that each key gives for that name.
+spec fn is_axis_of(axis: Axis, entry: AxisEntry, keys: [KeyEntry]) -> Bool {
+  axis.name == entry.name
+    and axis.max_speed == to_limit(entry.max_speed)
+    and axis.max_acceleration == to_limit(entry.max_acceleration)
+    and axis.keys.size == keys.size
+    and every index, key in keys {
+      key.at.get(entry.name) is some(value) and axis.keys[index] == to_position(value)
+    }
+}
+
+spec fn is_shot_of(read: Shot, file: ShotFile) -> Bool {
+  read.fps == file.fps
+    and read.axes.size == file.axes.size
+    and read.keys.size == file.keys.size
+    and (every index, entry in file.axes { is_axis_of(read.axes[index], entry, file.keys) })
+    and every index, entry in file.keys {
+      read.keys[index].name == entry.name and read.keys[index].frame == entry.frame
+    }
+}
+
 pub fn parse(source: [u8]) -> Shot {
+  // The shot has the file's frame rate, axes, limits, keys and marks, in the file's order.
+  // - Turning a number's digits into ticks is only tested.
+  claim if succeeds {
+    json.decode_strict<ShotFile>(source) returns file and is_shot_of(result, file)
+  }
+
   file = json.decode_strict<ShotFile>(source) catch e { fail InvalidShot { message: "{e}" } }
   if file.axes.is_empty() {
     fail InvalidShot { message: "a shot needs at least one axis" }
@@ -63,6 +90,8 @@ fn check_axis_names(file: ShotFile) {
 }
 
 fn read_axis(entry: AxisEntry, keys: [KeyEntry]) -> Axis {
+  claim if succeeds { is_axis_of(result, entry, keys) }
+
   var positions = List<Position>()
   for index, key in keys {
     subject = "{key_label(index, key.name)}: \"{entry.name}\""
