@@ -5,7 +5,6 @@ import system
 import ./course { LimitTooFine }
 import ./planner
 import ./report
-import ./safety { SafeMove }
 import ./sheet
 import ./shot { Shot, max_frame }
 import ./shot_file { InvalidShot }
@@ -41,15 +40,15 @@ claim before shot_file.parse(source) {
 
 // Rows are only written for a safe move of that very shot, so never for a refusal's offer. They're
 // written once, and where the command line says.
-claim before write_rows(move, _) { was_read(move.shot) and not write_rows called }
+claim before sheet.write(move, _) { was_read(move.shot) and not sheet.write called }
 
-claim before write_rows(_, out) {
+claim before sheet.write(_, out) {
   any cli.read<Options>(_, _, _, _, _) returned options { out == options.out?.path() }
 }
 
 // The report is about the move that was written, with the stretches that were planned for it.
 claim before report.summary(move, found) {
-  write_rows(move: move) returned _ and any planner.plan(_) returned outcome {
+  sheet.write(move: move) returned _ and any planner.plan(_) returned outcome {
     outcome is :ready(ready, planned) and ready == move and planned == found
   }
 }
@@ -60,8 +59,9 @@ claim before report.refusal(asked, offer) {
     and any planner.plan(_) returned outcome { outcome is :too_soon(move) and move.shot == offer }
 }
 
-claim never uses files except [files.read, write_rows]
-claim never uses Stdout except [cli.read, cli.report, write_rows]
+claim never uses files except [files.read, io.save_or_print]
+claim never uses io.save_or_print except [sheet.write]
+claim never uses Stdout except [cli.read, cli.report, sheet.write]
 
 fn read_shot(options: Options) -> Shot {
   if options.shot.path() is some(input) and options.out is some(out) {
@@ -72,8 +72,6 @@ fn read_shot(options: Options) -> Shot {
 
   shot_file.parse(io.reader_or_stdin(options.shot.path()).read_all())
 }
-
-fn write_rows(move: SafeMove, out: Path?) { io.save_or_print(out, add => sheet.write(move, add)) }
 
 fn run(options: Options) {
   asked = read_shot(options) catch e {
@@ -93,7 +91,7 @@ fn run(options: Options) {
 
   match outcome {
     :ready(move, stretches) => {
-      write_rows(move, options.out?.path()) catch e { fail Failure.write_failed("{e}") }
+      sheet.write(move, options.out?.path()) catch e { fail Failure.write_failed("{e}") }
       io.print_error(report.summary(move, stretches))
     }
     :too_soon(offer) => fail Failure.too_soon(report.refusal(asked, offer.shot).join("\n"))
@@ -107,10 +105,10 @@ fn complain(exit_code: u8, message: Str) -> u8 {
 fn main() -> u8 {
   // Once the command line is accepted, it exits with 0 just when it has written the rows, and with
   // 1 just when it has refused a mark. Then it prints the refusal, and writes nothing.
-  claim not run called or (result == 0) == (write_rows returned _)
+  claim not run called or (result == 0) == (sheet.write returned _)
   claim not run called or (result == 1) == (planner.plan returned :too_soon(_))
   claim not planner.plan returned :too_soon(_)
-    or (write_rows never called and any report.refusal(_, _) returned lines {
+    or (sheet.write never called and any report.refusal(_, _) returned lines {
       any io.print_error(text) returned _ { text == lines.join("\n") }
     })
 

@@ -1,6 +1,10 @@
 // These tests run the real main on a simulated machine.
+import csv
+import random
 import server/scenarios { CommandResult, check_all_or_nothing, run_command }
 import server/scenarios { read_file, write_file }
+import ./samples { random_shot, with_random_marks }
+import ./shot { Units }
 
 const slide = `
   {"fps": 1,
@@ -88,4 +92,62 @@ test "rows that can't be written exit with 3" with scenarios {
 
 test "whatever fails, the output file is the old one or the whole new one" with scenarios {
   with_tool(() => check_all_or_nothing("slide.json --out old.csv"))
+}
+
+fn json_of(asked: Shot) -> Text {
+  axes = asked.axes.map(axis => {
+    speed = Units.units(axis.max_speed)
+    acceleration = Units.units(axis.max_acceleration)
+    "\{\"name\": \"{axis.name}\", \"max_speed\": {speed}, \"max_acceleration\": {acceleration}}"
+  })
+
+  keys = List.filled_by(asked.keys.size, key => {
+    at = asked.axes.map(axis => "\"{axis.name}\": {Units.units(axis.keys[key])}").join(", ")
+    mark = if asked.keys[key].frame is some(frame) { ", \"frame\": {frame}" } else { "" }
+    "\{\"at\": \{{at}}{mark}}"
+  })
+
+  "\{\"fps\": {asked.fps}, \"axes\": [{axes.join(", ")}], \"keys\": [{keys.join(", ")}]}"
+}
+
+// Does what a refusal tells the operator to do.
+fn with_offered_frames(asked: Shot, refusal: Str) -> Shot {
+  var keys = asked.keys
+  for line in refusal.lines() {
+    if line.words().list() is [_, "key", number, .., "frame", frame, "would", "work"] {
+      key = number.to_int() else panic("a key has a number")
+      keys[key - 1].frame = frame.to_int() else panic("a frame is a number")
+    }
+  }
+
+  Shot { ..asked, keys }
+}
+
+test "a drawn shot's file has a row for each frame, at once or with the frames that a refusal names"
+    with scenarios {
+  var rng = random.new(each(0..16))
+  drawn = Shot { ..random_shot(edit rng), fps: 240 }  // Many such files outgrow the write buffer.
+  var asked = with_random_marks(edit rng, drawn)
+  with_tool(() => {
+    first = run_command("- --out old.csv", input: json_of(asked))
+    if first.exit_code != 0 {
+      expect first.exit_code == 1 and first.stdout == "" and read_file("old.csv") == "old"
+      asked = with_offered_frames(asked, first.stderr)
+      expect run_command("- --out old.csv", input: json_of(asked)).exit_code == 0
+    }
+
+    saved = read_file("old.csv") else panic("the file was there before")
+    expect saved == run_command("-", input: json_of(asked)).stdout
+
+    :ready(move, _) = planner.plan(asked) else panic("the command accepted it")
+    rows = csv.rows(saved, ',')
+    expect rows[0] == ["frame"] + asked.axes.map(axis => axis.name)
+    expect rows.size == move.last_frame() + 2
+    for frame, cells in rows[1..] {
+      expect cells[0] == "{frame}" and cells.size == asked.axes.size + 1
+      for axis, cell in cells[1..] {
+        expect Units.read(cell)?.units == move.rows.tracks[axis][frame]
+      }
+    }
+  })
 }

@@ -1,6 +1,6 @@
 import random
 import ./cells { Bound }
-import ./samples { axis_of, coarse_shot, random_shot, shot_of, ticks }
+import ./samples { axis_of, coarse_shot, random_shot, shot_of, ticks, with_random_marks }
 import ./shot { Axis, Frame }
 import ./timing { TooLong }
 
@@ -72,23 +72,6 @@ test "the crane holds still until a mark on the first key, and between marks on 
 test "the crane doesn't stop at a mark that it can pass" {
   track = track_for([0.0, 3.0, 6.0], [(1, 120), (2, 240)])
   expect track[121] - track[120] > ticks(3.0 / 120.0)
-}
-
-// Marks some keys at about the frames of the quickest move, so that many are only just possible.
-fn with_random_marks(edit rng: random.Rng, shot: Shot) -> Shot {
-  arrivals = move_for(shot).rows.arrivals
-  var keys = shot.keys, delay = 0
-  for index, edit key in keys {
-    if rng.chance(0.3) {
-      delay += rng.below(if rng.chance(0.5) { 10 } else { 300 })
-    }
-
-    if rng.chance(0.6) {
-      key.frame = max(0, arrivals[index] + delay + rng.between(-2, 2))
-    }
-  }
-
-  Shot { ..shot, keys }
 }
 
 fn check_marks(shot: Shot) {

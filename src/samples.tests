@@ -1,5 +1,6 @@
 // Shots for the tests of every module.
 import random
+import ./planner
 import ./shot { Axis, Frame, FrameRate, Key, Shot }
 
 pub fn ticks(units: F64) -> Int { (units * 1e9).round().to_int() else panic("it's in range") }
@@ -59,4 +60,22 @@ pub fn coarse_shot(edit rng: random.Rng) -> Shot {
   }
 
   shot_of(axes, fps: 1)
+}
+
+// Marks some keys at about the frames of the quickest move, so that many are only just possible.
+pub fn with_random_marks(edit rng: random.Rng, shot: Shot) -> Shot {
+  :ready(quickest, _) = planner.plan(shot) else panic("it has no marks yet")
+  arrivals = quickest.rows.arrivals
+  var keys = shot.keys, delay = 0
+  for index, edit key in keys {
+    if rng.chance(0.3) {
+      delay += rng.below(if rng.chance(0.5) { 10 } else { 300 })
+    }
+
+    if rng.chance(0.6) {
+      key.frame = max(0, arrivals[index] + delay + rng.between(-2, 2))
+    }
+  }
+
+  Shot { ..shot, keys }
 }
