@@ -1,5 +1,6 @@
+import random
 import ./planner
-import ./samples { axis_of, shot_of }
+import ./samples { axis_of, coarse_shot, random_shot, shot_of, with_random_marks }
 
 fn lines_for(shot: Shot) -> List<Text> {
   text = match planner.plan(shot) {
@@ -29,6 +30,15 @@ test "a stretch that waits for a mark says so" {
   ]
 }
 
+test "a wait is put down to the mark, and the run-up after it to the motor" {
+  // It creeps part of the way, so its run-up is a little under √6 = 2.45 s.
+  axes = [axis_of("track", 9.0, 1.0, [0.0, 3.0, 8.0, 30.0])]
+  expect lines_for(shot_of(axes, [(1, 300), (2, 316)], fps: 10))[2..] == [
+    "0-277    the mark at key 2 (track acceleration peaks at 11%)",
+    "277-386  track acceleration",
+  ]
+}
+
 test "a shot that goes nowhere has no stretches" {
   expect lines_for(shot_of([axis_of("track", 1.0, 1.0, [0.0])], fps: 29.97))
     == ["The move ends on frame 0, after 0.00 s at 29.97 fps."]
@@ -41,4 +51,104 @@ test "a refusal lists every mark that has to move, and no other" {
     "crane: key 3 comes too soon at frame 30; frame 41 would work",
     "crane: use all of these frames together",
   ]
+}
+
+// The rest compares the printed report with the rows, and knows nothing of how either was made.
+
+// What the rows ask of one limit within a stretch, as shares of that limit.
+data Usage { name: Text, loads: List<F64>, one_tick: F64 }
+
+fn differences(values: [Int]) -> List<Int> {
+  List.filled_by(values.size - 1, at => values[at + 1] - values[at])
+}
+
+fn usage_of(name: Str, amounts: [Int], limit: F64) -> Usage {
+  Usage { name, loads: amounts.map(ticks => F64(ticks.abs()) / limit), one_tick: 1.0 / limit }
+}
+
+fn Usage.peak(self) -> F64 { @loads.max_by(load => load) else 0.0 }
+
+fn usages_in(move: SafeMove, from: Int, to: Int) -> List<Usage> {
+  fps = F64(move.shot.fps.units) / 1000.0
+  var usages = List<Usage>()
+  for index, axis in move.shot.axes {
+    steps = differences(move.rows.tracks[index][from..to + 1].map(at => Int(at)))
+    (speed, acceleration) = (F64(axis.max_speed) / fps, F64(axis.max_acceleration) / fps / fps)
+    usages.push(usage_of("{axis.name} speed", steps, speed))
+    usages.push(usage_of("{axis.name} acceleration", differences(steps), acceleration))
+  }
+
+  usages
+}
+
+// The motor is at its limit all along, but for the frames in which it turns back, or from speeding
+// up to braking, or hands over. Those are a few on the way to each key, and more if the way is
+// long.
+fn check_motor(cause: Str, usages: [Usage], keys_passed: Int) {
+  usage = usages.first_where(usage => usage.name == cause) else panic("no such limit: {cause}")
+  slack_frames = usage.loads.count(load => load + 4.0 * usage.one_tick < 0.97)
+  expect slack_frames <= 3 * (keys_passed + 1) + usage.loads.size / 50
+}
+
+fn check_mark(cause: Str, usages: [Usage], asked: Shot, from: Int, to: Int) {
+  next = asked.keys.find_where(key => key.frame is some(frame) and frame > from)
+    else panic("no mark is left to hold back frame {from}")
+  expect asked.keys[next].frame is some(frame) and to <= frame
+
+  top = usages.map(usage => usage.peak()).max_by(peak => peak) else panic("a shot has an axis")
+  var details: List<Text> = ["holding still"]
+  if top > 0.0 {
+    details = usages
+      .filter(usage => usage.peak() >= top * (1.0 - 1e-12))
+      .map(usage => "{usage.name} peaks at {(100.0 * top).to_fixed(0)}%")
+  }
+
+  expect details.map(detail => "the mark at key {next + 1} ({detail})").has(cause)
+
+  // A motor that stays flat out should have been named instead.
+  for usage in usages {
+    expect usage.loads.count(load => load - 2.0 * usage.one_tick > 0.99999) <= 2
+  }
+}
+
+fn check_report(drawn: Shot) {
+  asked = if planner.plan(drawn) is :too_soon(offer) { offer.shot } else { drawn }
+  :ready(move, found) = planner.plan(asked) else panic("offered frames work")
+  lines = summary(move, found).lines().map(line => "{line}")
+  last_frame = move.rows.tracks[0].size - 1
+  expect lines[0].starts_with("The move ends on frame {last_frame}, ")
+
+  var from = 0
+  for line in lines[min(2, lines.size)..] {
+    (frames, some(cause)) = line.cut(' ') else panic("a stretch has a cause")
+    to = frames.strip_prefix("{from}-")?.to_int() else panic("{frames} should start at {from}")
+    expect from < to <= last_frame
+
+    usages = usages_in(move, from, to)
+    if cause.contains("the mark") {
+      check_mark(cause.trim(), usages, asked, from, to)
+    } else {
+      check_motor(cause.trim(), usages, move.rows.arrivals.count(frame => from < frame <= to))
+    }
+
+    from = to
+  }
+
+  expect from == last_frame
+}
+
+fn check_drawn_reports(seed: u32) {
+  var rng = random.new(seed)
+  drawn = if rng.chance(0.25) { coarse_shot(edit rng) } else { random_shot(edit rng) }
+  check_report(drawn)
+  check_report(with_random_marks(edit rng, drawn))
+}
+
+test "the rows bear out the report, with marks or without" (seed: u32) {
+  set_time_limit(120s)
+  check_drawn_reports(seed)
+}
+
+test "the drawn shots in which a motor was once blamed for a wait" {
+  check_drawn_reports(each(1353, 3710, 5647, 5739))
 }

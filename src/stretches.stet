@@ -11,8 +11,10 @@ pub data Stretch { from: Size, to: Size, cause: Cause }
 pub fn find(course: Course, timings: [Timing]) -> List<Stretch> {
   var found = List<Stretch>(), frame = 0
   for timing in timings {
+    leg = course.leg(timing.from_key, timing.to_key)
+    quickest = leg.fastest(timing.profile[0], timing.profile[leg.cells.size])
     for step in 0..timing.frames {
-      cause = cause_of_step(course, timing, F64(step))
+      cause = cause_of_step(course, timing, quickest, F64(step))
       if edit found.last() is some(stretch) and stretch.cause == cause {
         stretch.to += 1
       } else {
@@ -26,15 +28,23 @@ pub fn find(course: Course, timings: [Timing]) -> List<Stretch> {
   found
 }
 
-// A step is judged by its middle. The move's last step may end early.
-fn cause_of_step(course: Course, timing: Timing, start: F64) -> Cause {
+// A step is judged by its middle. The move's last step may end early. `quickest` is the fastest
+// profile that has the same two ends as the timing's.
+fn cause_of_step(course: Course, timing: Timing, quickest: [F64], start: F64) -> Cause {
   cell_count = timing.times.size - 1
   if cell_count == 0 { return :mark(timing.to_key) }
 
-  // In the cell where one limit hands over to another, neither is reached, so its neighbors count.
   at = timing.cell_at((start + min(start + 1.0, timing.times[cell_count])) / 2.0)
-  for cell in [at, at + 1, at - 1] {
-    if 0 <= cell < cell_count and reached_bound(course, timing, cell) is some(bound) {
+  if reached_bound(course, timing, at) is some(bound) { return :motor(bound) }
+
+  // The crane may do all its waiting in one cell, between braking hard and speeding up again.
+  cell = course.cells[course.key_boundaries[timing.from_key] + at]
+  wait = timing.times[at + 1] - timing.times[at] - cell.duration(quickest[at], quickest[at + 1])
+  if wait > 1.0 { return :mark(timing.to_key) }
+
+  // In the cell where one limit hands over to another, neither is reached, so its neighbors count.
+  for neighbor in [at + 1, at - 1] {
+    if 0 <= neighbor < cell_count and reached_bound(course, timing, neighbor) is some(bound) {
       return :motor(bound)
     }
   }
