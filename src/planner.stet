@@ -15,6 +15,9 @@ pub fn plan(shot: Shot) -> Outcome {
   // A move is for the very shot that was asked for, with its own limits and marks.
   claim if succeeds and result is :ready(move, _) { move.shot == shot }
 
+  // The stretches cover the whole move, with no gap or overlap.
+  claim if succeeds and result is :ready(move, found) { stretches.cover(found, move.last_frame()) }
+
   // A refusal comes with a safe move that differs only in having some marks later.
   claim if succeeds and result is :too_soon(offer) { is_offer_for(shot, offer.shot) }
 

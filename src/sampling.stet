@@ -3,13 +3,26 @@ import ./course { Course }
 import ./path { Cubic }
 import ./safety { Rows }
 import ./shot { Axis, Position, Shot }
-import ./timing { Timing }
+import ./timing { Timing, total_frames }
+
+spec fn has_rows(tracks: [List<Position>], shot: Shot, count: Int) -> Bool {
+  tracks.size == shot.axes.size and every track in tracks { track.size == count }
+}
 
 // Each timing has to start where the one before it ends, and together they cover all the keys.
 pub fn sample(shot: Shot, course: Course, timings: [Timing]) -> Rows {
+  claim every track in result.tracks { track.size == total_frames(timings) + 1 }
+
   var rows = Rows { arrivals: [], tracks: shot.axes.map(_ => List<Position>()) }
-  for timing in timings {
-    for frame in 0..timing.frames { add_row(edit rows, shot, course, timing, F64(frame)) }
+  for index, timing in timings {
+    invariant has_rows(rows.tracks, shot, total_frames(timings[..index]))
+
+    for frame in 0..timing.frames {
+      invariant has_rows(rows.tracks, shot, total_frames(timings[..index]) + frame)
+
+      add_row(edit rows, shot, course, timing, F64(frame))
+    }
+
     while rows.arrivals.size <= timing.to_key { rows.arrivals.push(rows.tracks[0].size) }
   }
 

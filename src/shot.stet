@@ -27,7 +27,7 @@ pub data Axis {
 pub data Key { name: Text?, frame: Frame? }
 
 pub data Shot { fps: FrameRate, axes: List<Axis>, keys: List<Key> }
-  where keys.size >= 1, every axis in axes { axis.keys.size == keys.size }
+  where axes.size >= 1, keys.size >= 1, every axis in axes { axis.keys.size == keys.size }
 
 // The same keys are marks in both, and none is earlier in `later`. Nothing else differs.
 pub spec fn only_delays_marks(asked: Shot, later: Shot) -> Bool {

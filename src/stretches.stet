@@ -1,19 +1,36 @@
 // Splits a move into stretches, each held back by one limit of one motor, or by a mark.
 import ./cells { Bound, Cap, Ramp }
 import ./course { Course }
-import ./timing { Timing }
+import ./timing { Timing, total_frames }
 
 pub type Cause = motor(Bound) | mark(key: Size)
 
 // It covers the steps from frame `from` to frame `to`.
 pub data Stretch { from: Size, to: Size, cause: Cause }
 
+// Each step up to `last_frame` is in exactly one stretch, and they're in order.
+pub spec fn cover(all: [Stretch], last_frame: Int) -> Bool {
+  (if all.size == 0 {
+    last_frame == 0
+  } else {
+    all[0].from == 0 and all[all.size - 1].to == last_frame
+  })
+    and (every stretch in all { stretch.from < stretch.to })
+    and every at in 1..all.size { all[at - 1].to == all[at].from }
+}
+
 pub fn find(course: Course, timings: [Timing]) -> List<Stretch> {
+  claim cover(result, total_frames(timings))
+
   var found = List<Stretch>(), frame = 0
-  for timing in timings {
+  for index, timing in timings {
+    invariant frame == total_frames(timings[..index]) and cover(found, frame)
+
     leg = course.leg(timing.from_key, timing.to_key)
     quickest = leg.fastest(timing.profile[0], timing.profile[leg.cells.size])
     for step in 0..timing.frames {
+      invariant frame == total_frames(timings[..index]) + step and cover(found, frame)
+
       cause = cause_of_step(course, timing, quickest, F64(step))
       if edit found.last() is some(stretch) and stretch.cause == cause {
         stretch.to += 1

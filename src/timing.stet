@@ -13,6 +13,8 @@ pub data Timing {
   times: List<F64>,  // when each boundary is passed, in frames since `from_key`
 }
 
+pub spec fn total_frames(timings: [Timing]) -> Int { timings.sum(timing => timing.frames) }
+
 // Returns the first whole frame at or after `time`.
 pub fn frame_after(time: F64) -> Frame {
   time.ceil().to_int(0, shot.max_frame) else fail TooLong {}
