@@ -13,8 +13,9 @@
    the marks say. That includes starting from rest and stopping at the end.
 2. There is exactly one row for each frame, from the first key to the last.
 3. On a mark's frame, the crane is exactly on that mark.
-4. The crane passes the keys in their order. It never backs up, and never swings beyond a key.
+4. The crane passes the keys in their order. It never skips one, backs up or swings beyond one.
 5. A mark that comes too soon is refused, no rows are written, and the frames that are offered work.
+   An offer keeps every mark, adds none, moves none earlier and moves at least one.
 6. No time is wasted: without marks, some motor is at its limit all the way, and the report names it.
 
 ## Other rules
@@ -26,6 +27,8 @@
 - Marks on a repeated key may share a frame.
 - The solver keeps a hair under each limit, so a move that would take exactly 48 frames takes 49.
 - If the last key isn't a mark, the last row is the first frame on which the crane has stopped.
+- The report judges each frame's step by its middle, so a motor that it names may ease off for a few
+  frames where it turns or hands over. Waiting is put down to the next mark.
 - Positions are rounded to nine decimal places, and limits are rounded down to nine. Neither may be
   beyond a billion. The frame rate has at most three places, and is at most 1,000,000.
 - A move can't run past frame 10,000,000, where floats get too coarse to time it.

@@ -78,18 +78,34 @@ A shot with 1,000 marks and six axes takes about 2 seconds and 250 MB, and both 
 - Every axis has one position for each frame, starts on the first key and ends on the last.
 - On a mark's frame, every axis is exactly on that mark.
 - The keys are approached in order, and on its way to a key no axis backs up or goes beyond it.
+- No key is skipped. If one is passed between two rows, those leave each axis time to go by way of
+  it at top speed, and it's beyond them by at most 3/16 of a frame's acceleration.
+- Each step of the search for frames that work moves a mark later.
 
-**Proved:** the check accepts just the moves that keep those rules. Rows are only written for a move
-that passed it with the shot's own limits and marks. A refusal comes with a move that passed it with
-the same positions and limits.
+**Proved:**
+- The check of the rows accepts just the moves that keep those rules. So every axis has a row within
+  half a frame's travel of each of its keys.
+- Rows are only written for a move that passed that check for the shot that was read, with the frame
+  rate, limits, keys and marks of the input that you named.
+- Standard output gets the header, then exactly one line for each frame, in order, with its number
+  and each axis's checked position.
+- A refusal comes with a move that passed the check with the same positions, limits and frame rate.
+  It keeps every mark, adds none and moves at least one. It moves none earlier, given the check on
+  the search. Each moved mark is named with its new frame, and no rows are written.
+- Once the command line is accepted, it exits with 0 just when it has written the rows, and with 1
+  just when it has refused a mark.
+- The stretches that the report is given cover the whole move, with no gap or overlap.
 
 **Only tested:**
-- That the solver's moves pass the check. If one didn't, the program would stop and write nothing.
+- That the solver passes the checks. If it didn't, the program would stop and write nothing.
 - That the move is the quickest. It errs on the slow side, typically by under 0.1%, and is tested to
   be within 0.5% of a plain solver's. Beside a key where an axis's steps differ a thousandfold in
   size, it can lose a few percent.
 - That marks which can be met aren't refused, and that the frames in a refusal are accepted when you
   ask for them.
-- That the path is smooth, goes through the keys that aren't marks, and keeps within the limits
-  between frames.
-- Reading the shot, writing the CSV with one row for each frame, and the report.
+- That the path is smooth, and keeps within the limits between frames. That all the axes are on a
+  key at the same instant, if it isn't a mark. The check only puts them there within the same frame.
+- Turning a number's digits into billionths, and refusing input that can't be used.
+- That an `--out` file holds what would have been printed, and is replaced whole or not at all.
+- The report's text, and which motor or mark it names. It's compared with the rows on drawn shots,
+  with marks and without.
