@@ -22,6 +22,7 @@ spec fn position(track: [Position], frame: Int) -> Int {
 
 // `rate` is in thousandths of a frame per second.
 spec fn is_within_limits_at(axis: Axis, rate: Int, track: [Position], frame: Int) -> Bool {
+  opaque
   step_in = position(track, frame) - position(track, frame - 1)
   step_out = position(track, frame + 1) - position(track, frame)
   step_out.abs() * rate <= axis.max_speed * 1000
@@ -34,6 +35,7 @@ spec fn is_between(from: Int, point: Int, to: Int) -> Bool {
 
 // On its way to a key, an axis is always between where it last was and that key.
 spec fn approaches(axis: Axis, arrivals: [Size], track: [Position], key: Int) -> Bool {
+  opaque
   0 <= key < arrivals.size and key < axis.keys.size and {
     start = if key == 0 { 0 } else { arrivals[key - 1] }
     every frame in start..arrivals[key] {
@@ -63,6 +65,7 @@ spec fn way_to(axis: Axis, arrivals: [Size], track: [Position], key: Int) -> Int
 // - A key that's beyond both rows is near enough to turn back from. A motor can turn back from 1/8
 //   of a frame's acceleration, and the rounding that src/course.stet allows adds up to 1/16.
 spec fn passes(axis: Axis, rate: Int, arrivals: [Size], track: [Position], key: Int) -> Bool {
+  opaque
   0 <= key < arrivals.size and key < axis.keys.size and {
     (before, after) = (position(track, arrivals[key] - 1), position(track, arrivals[key]))
     goal = axis.keys[key]
@@ -145,6 +148,11 @@ fn check_track(shot: Shot, arrivals: [Size], axis: Axis, track: [Position]) -> B
   if track[0] != axis.keys[0] or track[track.size - 1] != axis.keys[last_key] { return false }
 
   for frame in 0..track.size {
+    // A search from scratch doesn't always find this.
+    invariant every earlier in 0..frame {
+      is_within_limits_at(axis, shot.fps.units, track, earlier)
+    }
+
     if not check_limits(axis, shot.fps.units, track, frame) { return false }
   }
 
