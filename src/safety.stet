@@ -124,7 +124,6 @@ pub proof fn no_key_is_skipped(move: SafeMove, index: Size, key: Size) {
 
   spec track = move.rows.tracks[index]
   spec arrival = move.rows.arrivals[key]
-  prove is_safe_track(move.shot, move.rows.arrivals, axis, track)
   prove passes(axis, move.shot.fps.units, move.rows.arrivals, track, key)
   prove 2 * (track[arrival] - axis.keys[key]).abs() * move.shot.fps.units <= axis.max_speed * 1000
     or 2 * (track[max(arrival - 1, 0)] - axis.keys[key]).abs() * move.shot.fps.units
@@ -211,7 +210,6 @@ fn check_passes(axis: Axis, rate: Int, arrivals: [Size], track: [Position]) -> B
     is_passed = (arrival > 0 or goal == after)
       and (way + (after - goal).abs()) * rate <= i128(axis.max_speed) * 1000
       and 16 * i128(beyond) * rate * rate <= 3 * i128(axis.max_acceleration) * 1_000_000
-    prove is_passed == passes(axis, rate, arrivals, track, key)
     if not is_passed { return false }
   }
 

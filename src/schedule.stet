@@ -42,6 +42,7 @@ pub fn workable_marks(shot: Shot, course: Course) -> List<Mark> {
 
   var at = 1
   while at < marks.size {
+    // Each pass delays a mark, which can only happen so often, or goes on to the next.
     invariant are_no_earlier(shot, marks)
     decreases (marks.sum(mark => max_frame - mark.frame), marks.size - at)
 

@@ -88,7 +88,6 @@ pub proof fn rows_read_back(tracks: [List<Position>], frames: Size) {
       and parsed_int(signed_decimal(frame)) == frame
   } by {
     cells_of_row(tracks, frame)
-    int_reads_back(frame, 0)
   }
 }
 
@@ -101,8 +100,6 @@ proof fn lines_of_rows(tracks: [List<Position>], frames: Int, rest: [u8]) {
     last = row_text(tracks, frames - 1)
     lines_of_rows(tracks, frames - 1, last + ['\n'] + rest)
     cells_of_row(tracks, frames - 1)
-    parts_join(last, '\n', rest)
-    prove rows_text(tracks, frames) + rest == rows_text(tracks, frames - 1) + (last + ['\n'] + rest)
   }
 }
 
@@ -114,9 +111,6 @@ proof fn cells_of_row(tracks: [List<Position>], frame: Int) {
   if tracks.last() is some(last) {
     others = tracks[..tracks.size - 1]
     cells_of_row(others, frame)
-    parts_join(row_text(others, frame), ',', cell_text(last, frame))
     prove row_text(tracks, frame) == row_text(others, frame) + [','] + cell_text(last, frame)
-  } else {
-    parts_one(signed_decimal(frame), ',')
   }
 }

@@ -29,8 +29,6 @@ pub fn find(course: Course, timings: [Timing]) -> List<Stretch> {
     leg = course.leg(timing.from_key, timing.to_key)
     quickest = leg.fastest(timing.profile[0], timing.profile[leg.cells.size])
     for step in 0..timing.frames {
-      invariant frame == total_frames(timings[..index]) + step and cover(found, frame)
-
       cause = cause_of_step(course, timing, quickest, F64(step))
       if edit found.last() is some(stretch) and stretch.cause == cause {
         stretch.to += 1
