@@ -26,6 +26,11 @@ sed 's/"frame": 72/"frame": 40/' "$shot" > soon.json
 expect_exit 1 "$PROGRAM" soon.json
 expect_text err 'key 2 "door" comes too soon at frame 40; frame 51 would work'
 
+cp "$shot" own.json
+expect_exit 2 "$PROGRAM" - --out own.json < own.json
+expect_text err '--out is the shot itself'
+cmp "$shot" own.json
+
 expect_exit 2 "$PROGRAM" missing
 expect_text err 'no such file or folder'
 
