@@ -30,8 +30,20 @@ claim before io.reader_or_stdin(path) {
   any cli.read<Options>(_, _, _, _, _) returned options { path == options.shot.path() }
 }
 
+// The reader is for the whole file that standard input comes from, and the command line says `-`.
+spec fn reads_redirected_input(input: io.Reader) -> Bool {
+  (any cli.read<Options>(_, _, _, _, _) returned options { options.shot.path() is none })
+    and any io.File.into_reader(file, at, max_bytes) returned opened {
+      identical(opened, input)
+        and at == 0
+        and max_bytes == system.no_limit
+        and any io.open_stdin() returned found { found is some(given) and identical(given, file) }
+    }
+}
+
 claim before io.Reader.read_all(input, _) {
-  any io.reader_or_stdin(_) returned opened { identical(opened, input) }
+  reads_redirected_input(input)
+    or any io.reader_or_stdin(_) returned opened { identical(opened, input) }
 }
 
 claim before shot_file.parse(source) {
@@ -63,14 +75,23 @@ claim never uses files except [files.read, io.save_or_print]
 claim never uses io.save_or_print except [sheet.write]
 claim never uses Stdout except [cli.read, cli.report, sheet.write]
 
-fn read_shot(options: Options) -> Shot {
-  if options.shot.path() is some(input) and options.out is some(out) {
-    if io.is_same_file(input, out.path()) {
-      fail InvalidShot { message: "--out is the shot itself" }
-    }
+fn read_shot(options: Options) -> Shot { shot_file.parse(open_shot(options).read_all()) }
+
+fn open_shot(options: Options) -> io.Reader {
+  if options.shot.path() is some(path) {
+    if io.stat(path) is some(input) { refuse_to_overwrite(input, options.out) }
+  } else if take io.open_stdin() is some(file) {
+    refuse_to_overwrite(file.stat(), options.out)
+    return file.into_reader()
   }
 
-  shot_file.parse(io.reader_or_stdin(options.shot.path()).read_all())
+  io.reader_or_stdin(options.shot.path())
+}
+
+fn refuse_to_overwrite(input: io.Stat, out: cli.File?) {
+  if out is some(file) and io.stat(file.path()) is some(output) and output.is_same_file(input) {
+    fail InvalidShot { message: "--out is the shot itself" }
+  }
 }
 
 fn run(options: Options) {
