@@ -127,3 +127,19 @@ test "the crane keeps its speed through a key beyond which the track's slope gro
   ]
   expect 4.0 <= quickest_seconds(shot_of(axes)) <= 4.02
 }
+
+// The pan pauses while the track goes on by `gap`. It's so quick that it holds nothing back.
+fn axes_with_gap(gap: F64) -> List<Axis> {
+  [
+    axis_of("track", 9.0, 1.0, [0.0, 4.0, 4.0 + gap, 9.0]),
+    axis_of("pan", 400.0, 600.0, [0.0, 10.0, 10.0, 20.0]),
+  ]
+}
+
+test "the crane keeps its speed through two keys that nearly touch" {
+  expect takes(axes_with_gap(each(1e-3, 1e-5, 1e-6, 1e-9)), 6.0)
+}
+
+test "two keys that nearly touch don't need more cells than any others" {
+  expect Course(shot_of(axes_with_gap(each(1e-3, 1e-6)))).cells.size <= 3 * 1024
+}
