@@ -1,6 +1,6 @@
 import math
 import random
-import ./samples { axis_of, random_shot, shot_of }
+import ./samples { axis_of, near_miss_shot, random_shot, shot_of }
 
 fn quickest_seconds(shot: Shot) -> F64 {
   course = Course(shot)
@@ -118,6 +118,20 @@ test "the quickest move is within 0.5% of a plain version's on a much finer grid
   shot = random_shot(edit rng)
   plain = plain_seconds(shot)
   expect (quickest_seconds(shot) - plain).abs() <= 0.005 * plain
+}
+
+test "it's as quick as the plain version's however near its keys are" {
+  var rng = random.new(each(0..40))
+  shot = near_miss_shot(edit rng)
+  plain = plain_seconds(shot)
+  expect (quickest_seconds(shot) - plain).abs() <= 0.005 * plain
+}
+
+// Nearly all of the program's memory is cells.
+test "a shot has at most a few thousand cells for each key, however near its keys are" {
+  var rng = random.new(each(0..200))
+  shot = near_miss_shot(edit rng)
+  expect Course(shot).cells.size <= 3000 * shot.keys.size
 }
 
 test "the crane keeps its speed through a key beyond which the track's slope grows a hundredfold" {

@@ -62,6 +62,23 @@ pub fn coarse_shot(edit rng: random.Rng) -> Shot {
   shot_of(axes, fps: 1)
 }
 
+// Returns a shot without marks in which many keys are followed by one that nearly touches them. One
+// axis or several may differ there, by anything from a tick to a hundredth of a unit.
+pub fn near_miss_shot(edit rng: random.Rng) -> Shot {
+  drawn = random_shot(edit rng)
+  var axes = drawn.axes
+  for key in reverse 0..drawn.keys.size {
+    if rng.chance(0.4) { continue }
+    drifter = rng.below(axes.size)
+    for index, edit axis in axes {
+      size = if index == drifter or rng.chance(0.2) { 10.0.pow(7.0 * rng.float() - 9.0) } else { 0.0 }
+      axis.keys.insert(key + 1, axis.keys[key] + ticks(if rng.chance(0.8) { size } else { -size }))
+    }
+  }
+
+  shot_of(axes, fps: drawn.fps)
+}
+
 // Marks some keys at about the frames of the quickest move, so that many are only just possible.
 pub fn with_random_marks(edit rng: random.Rng, shot: Shot) -> Shot {
   :ready(quickest, _) = planner.plan(shot) else panic("it has no marks yet")
