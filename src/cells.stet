@@ -3,7 +3,8 @@
 // An *energy* is the square of the speed along the path, with time counted in frames. Acceleration
 // along the path is constant in a cell, so the energy changes linearly from its entry to its exit,
 // and every motor limit is a linear bound on those two. The bounds hold all through the cell, and
-// not only at its ends.
+// not only at its ends. In a cell that has a lead, all that is so of the lead's travel instead.
+import ./lead { Gearing, Lead }
 import ./path { Cubic, Segment }
 
 const cells_per_segment = 256
@@ -27,9 +28,10 @@ pub data Ramp { gain: F64, extra: F64, bound: Bound }
 pub data Cell {
   from: F64,  // as a part of its segment, from 0 to 1
   to: F64,
-  length: F64,
+  length: F64,  // along the path, or the lead's travel if there is one
   entry_cap: Cap,
   exit_cap: Cap,
+  lead: Lead? = none,
   forward: List<Ramp> = [],   // bounds on the exit, given the entry
   backward: List<Ramp> = [],  // bounds on the entry, given the exit
 }
@@ -86,13 +88,15 @@ fn Cell.pieces_needed(self, segment: Segment, motors: [Motor], entry: F64, exit:
   }
 
   // A motor that's at its limit at one end of the cell falls short of it at the other.
-  push = (exit - entry) / (2.0 * @length)
+  (first, last) = (entry * @entry_gear(), exit * @exit_gear())
+  push = (last - first) / (2.0 * @length)
   var swing = 0.0
   for axis, cubic in segment.axes {
     if cubic.rise == 0.0 { continue }
-    Gearing { slopes, bends } = @gearing(cubic, segment.length)
-    change = (slopes.2 - slopes.0) * push + bends.1 * exit - bends.0 * entry
-    swing = max(swing, change.abs() / motors[axis].acceleration)
+    for Gearing { slopes, bends } in @gearings(cubic, segment.length) {
+      change = (slopes.2 - slopes.0) * push + bends.1 * last - bends.0 * first
+      swing = max(swing, change.abs() / motors[axis].acceleration)
+    }
   }
 
   (swing / max_swing).ceil().to_int_clamped(1, max_pieces)
@@ -108,11 +112,17 @@ fn Cell.new(segment: Segment, motors: [Motor], from: F64, to: F64) -> Cell {
     exit_cap: open,
   }
 
+  if cell.best_lead(segment, motors) is some(lead) {
+    cell.lead = lead
+    cell.length *= lead.mean()
+  }
+
   for axis, cubic in segment.axes {
     if cubic.rise == 0.0 { continue }
-    gearing = cell.gearing(cubic, segment.length)
-    cell.limit_speed(gearing, motors[axis].speed, axis)
-    cell.limit_acceleration(gearing, motors[axis].acceleration, axis)
+    for gearing in cell.gearings(cubic, segment.length) {
+      cell.limit_speed(gearing, motors[axis].speed, axis)
+      cell.limit_acceleration(gearing, motors[axis].acceleration, axis)
+    }
   }
 
   cell.cap_where_ramps_cross()
@@ -127,16 +137,54 @@ fn edge(index: Int) -> F64 {
   even * even * (3.0 - 2.0 * even)
 }
 
-// An axis's first and second derivatives along the path, across one cell. These are Bernstein
-// coefficients, so each curve stays between the least and the greatest of its own.
-data Gearing { slopes: (F64, F64, F64), bends: (F64, F64) }
+// The axis with the most to do leads, if the crane may be going much too fast to stop within the
+// segment, and following that axis takes away most of the bend. The rest is the path's real curve.
+fn Cell.best_lead(self, segment: Segment, motors: [Motor]) -> Lead? {
+  moving = segment.moving_axes()
+  busiest = moving.max_by(axis => segment.axes[axis].rise.abs() / motors[axis].acceleration)
+    else panic("an axis moves in a segment that has cells")
+  cubic = segment.axes[busiest]
+
+  from_rest = (2.0 * cubic.rise.abs() / motors[busiest].acceleration).sqrt()
+  if moving.any(axis => segment.axes[axis].rise.abs() / motors[axis].speed > from_rest / 4.0) {
+    return none
+  }
+
+  lead = try Lead.of(@gearing(cubic, segment.length))
+  var plain_bend = 0.0, led_bend = 0.0
+  for axis in moving {
+    gearing = @gearing(segment.axes[axis], segment.length)
+    plain_bend = max(plain_bend, gearing.top_bend() / motors[axis].acceleration)
+    for led in lead.follow(gearing, @length * lead.mean()) {
+      led_bend = max(led_bend, led.top_bend() / motors[axis].acceleration)
+    }
+  }
+
+  if led_bend * lead.mean().powi(2) < plain_bend / 4.0 { lead } else { none }
+}
+
+// These turn an energy at one end of the cell into the square of the speed along its `length`.
+fn Cell.entry_gear(self) -> F64 {
+  if @lead is some(lead) { lead.first.powi(2) } else { 1.0 }
+}
+
+fn Cell.exit_gear(self) -> F64 {
+  if @lead is some(lead) { lead.last.powi(2) } else { 1.0 }
+}
+
+// An axis is within its limits if it would be with each of these.
+fn Cell.gearings(self, cubic: Cubic, segment_length: F64) -> List<Gearing> {
+  gearing = @gearing(cubic, segment_length)
+  if @lead is some(lead) { lead.follow(gearing, @length) } else { [gearing] }
+}
 
 fn Cell.gearing(self, cubic: Cubic, segment_length: F64) -> Gearing {
   first = cubic.slope(@from) / segment_length
   last = cubic.slope(@to) / segment_length
   squared = segment_length * segment_length
   bends = (cubic.bend(@from) / squared, cubic.bend(@to) / squared)
-  Gearing { slopes: (first, first + bends.0 * @length / 2.0, last), bends }
+  middle = first + bends.0 * ((@to - @from) * segment_length) / 2.0
+  Gearing { slopes: (first, middle, last), bends }
 }
 
 // The axis's speed is slope × √energy. A straight line lies above the slope, and the caps are on a
@@ -147,8 +195,8 @@ fn Cell.limit_speed(edit self, gearing: Gearing, limit: F64, axis: Size) {
   steepest = max(first, last) + bulge
   energy = (limit / steepest).powi(2)
   bound = Bound { axis, quantity: :speed }
-  @entry_cap.lower(energy * (3.0 - 2.0 * (first + bulge) / steepest), bound)
-  @exit_cap.lower(energy * (3.0 - 2.0 * (last + bulge) / steepest), bound)
+  @entry_cap.lower(energy * (3.0 - 2.0 * (first + bulge) / steepest) / @entry_gear(), bound)
+  @exit_cap.lower(energy * (3.0 - 2.0 * (last + bulge) / steepest) / @exit_gear(), bound)
 }
 
 // The axis's acceleration is slope × (exit - entry) / (2 × length) + bend × energy. That's a
@@ -166,7 +214,7 @@ fn Cell.limit_acceleration(edit self, gearing: Gearing, limit: F64, axis: Size) 
 
 // Keeps `of_entry` × entry + `of_exit` × exit between -limit and limit.
 fn Cell.limit_sum(edit self, of_entry: F64, of_exit: F64, limit: F64, bound: Bound) {
-  (entry, exit) = (of_entry.abs(), of_exit.abs())
+  (entry, exit) = (of_entry.abs() * @entry_gear(), of_exit.abs() * @exit_gear())
   if of_entry * of_exit < 0.0 {
     @forward.push(Ramp { gain: entry / exit, extra: limit / exit, bound })
     @backward.push(Ramp { gain: exit / entry, extra: limit / entry, bound })
@@ -205,11 +253,12 @@ fn needed_ramps(ramps: [Ramp], near: Cap, far: Cap) -> List<Ramp> {
 
 // Returns how many frames the cell takes. That's infinite if the crane is at rest at both ends.
 pub fn Cell.duration(self, entry: F64, exit: F64) -> F64 {
-  2.0 * @length / (entry.sqrt() + exit.sqrt())
+  2.0 * @length / ((entry * @entry_gear()).sqrt() + (exit * @exit_gear()).sqrt())
 }
 
 // Returns how far along its segment the crane is, after the given share of the cell's duration.
 pub fn Cell.part_at(self, entry: F64, exit: F64, share: F64) -> F64 {
-  (first, last) = (entry.sqrt(), exit.sqrt())
-  @from + (@to - @from) * share * (2.0 * first + (last - first) * share) / (first + last)
+  (first, last) = ((entry * @entry_gear()).sqrt(), (exit * @exit_gear()).sqrt())
+  covered = share * (2.0 * first + (last - first) * share) / (first + last)
+  @from + (@to - @from) * if @lead is some(lead) { lead.path_share(covered) } else { covered }
 }

@@ -142,6 +142,15 @@ test "the crane keeps its speed through a key beyond which the track's slope gro
   expect 4.0 <= quickest_seconds(shot_of(axes)) <= 4.02
 }
 
+test "an axis with no speed limit to speak of doesn't make another's cost more" {
+  axes = [
+    axis_of("track", 1e9, 0.9, [-3.0, -4.0, -2.0]),
+    axis_of("pan", 10.5, 1e9, [-400.0, -200.0, 0.0]),
+  ]
+
+  expect takes(axes, plain_seconds(shot_of(axes)) * 0.9999)
+}
+
 // The pan pauses while the track goes on by `gap`. It's so quick that it holds nothing back.
 fn axes_with_gap(gap: F64) -> List<Axis> {
   [

@@ -24,6 +24,10 @@ pub fn Cubic.slope(self, part: F64) -> F64 {
 // The second derivative of `offset`.
 pub fn Cubic.bend(self, part: F64) -> F64 { 6.0 * @cube_term() * part + 2.0 * @square_term() }
 
+pub fn Segment.moving_axes(self) -> List<Int> {
+  List.filled_by(@axes.size, axis => axis).filter(axis => @axes[axis].rise != 0.0)
+}
+
 pub fn fit(shot: Shot) -> List<Segment> {
   lengths = segment_lengths(shot)
   List.filled_by(lengths.size, segment => Segment {

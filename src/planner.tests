@@ -1,6 +1,7 @@
 import random
 import ./cells { Bound }
-import ./samples { axis_of, coarse_shot, random_shot, shot_of, ticks, with_random_marks }
+import ./samples { axis_of, coarse_shot, near_miss_shot, random_shot, shot_of, ticks }
+import ./samples { with_random_marks }
 import ./shot { Axis, Frame }
 import ./timing { TooLong }
 
@@ -94,6 +95,13 @@ test "keys are passed however few or coarse the rows are" (seed: u32) {
   set_time_limit(120s)
   var rng = random.new(seed)
   shot = coarse_shot(edit rng)
+  check_marks(with_random_marks(edit rng, shot))
+}
+
+test "keys that nearly touch are passed safely, with marks or without" (seed: u32) {
+  set_time_limit(120s)
+  var rng = random.new(seed)
+  shot = near_miss_shot(edit rng)
   check_marks(with_random_marks(edit rng, shot))
 }
 

@@ -71,7 +71,12 @@ pub fn near_miss_shot(edit rng: random.Rng) -> Shot {
     if rng.chance(0.4) { continue }
     drifter = rng.below(axes.size)
     for index, edit axis in axes {
-      size = if index == drifter or rng.chance(0.2) { 10.0.pow(7.0 * rng.float() - 9.0) } else { 0.0 }
+      size = if index == drifter or rng.chance(0.2) {
+        10.0.pow(7.0 * rng.float() - 9.0)
+      } else {
+        0.0
+      }
+
       axis.keys.insert(key + 1, axis.keys[key] + ticks(if rng.chance(0.8) { size } else { -size }))
     }
   }
