@@ -1,5 +1,7 @@
 import random
 import ./cells { Bound }
+import ./path { Cubic }
+import ./search { nearest }
 import ./samples { axis_of, coarse_shot, near_miss_shot, random_shot, shot_of, ticks }
 import ./samples { with_random_marks }
 import ./shot { Axis, Frame }
@@ -131,6 +133,38 @@ test "marks are accepted if a weaker crane, which is never quicker, can meet the
   }
 
   expect plan(Shot { ..shot, keys: met }) is :ready(_, _)
+}
+
+// Returns the first and the last part of its segment at which a cubic is within a tick of `offset`.
+fn parts_near(cubic: Cubic, offset: F64) -> (F64, F64) {
+  way = if cubic.rise < 0.0 { -1.0 } else { 1.0 }
+  (
+    nearest(0.0, 1.0, part => way * (cubic.offset(part) - offset) >= -1.0),
+    nearest(1.0, 0.0, part => way * (cubic.offset(part) - offset) <= 1.0),
+  )
+}
+
+// The exact check looks at each axis alone, so it would let one lag behind the others between keys.
+test "whatever the marks and the limits, each row is one point on the path through the keys" {
+  var rng = random.new(each(0..30))
+  drawn = if rng.chance(0.5) { near_miss_shot(edit rng) } else { random_shot(edit rng) }
+  move = match plan(with_random_marks(edit rng, drawn)) {
+    :ready(move, _) | :too_soon(move) => move
+  }
+
+  other_crane = drawn.axes.map(axis => Axis { ..axis, max_speed: 1, max_acceleration: 1 })
+  for key, segment in path.fit(shot_of(other_crane, fps: 1)) {
+    for frame in move.rows.arrivals[key]..move.rows.arrivals[key + 1] by 3 {
+      var first = 0.0, last = 1.0
+      for axis, cubic in segment.axes {
+        offset = move.rows.tracks[axis][frame] - drawn.axes[axis].keys[key]
+        (from, to) = parts_near(cubic, F64(offset))
+        (first, last) = (max(first, from), min(last, to))
+      }
+
+      expect first <= last
+    }
+  }
 }
 
 // Returns the share of a limit that's used around the step that starts at `frame`.
