@@ -93,6 +93,7 @@ pub fn refusal(asked: Shot, offer: Shot) -> List<Text> {
 }
 
 fn too_soon_line(label: Str, frame: Int, later: Int) -> Text {
+  claim result.starts_with("crane: {label} ")
   claim result.ends_with("frame {later} would work")
 
   "crane: {label} comes too soon at frame {frame}; frame {later} would work"
