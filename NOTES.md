@@ -7,6 +7,13 @@
 - **Can a mark lie between two keys?** We say no: a mark is a key that has a frame.
 - **Does "smooth" limit jerk?** The spec names only speed and acceleration. Speeds never jump, but
   accelerations may.
+- **Should an axis that barely moves shape the path?** Each axis counts by its share of its own
+  travel, however small that is. So a billionth of a degree of noise on a still roll axis can change
+  the pan between keys by degrees. Ignoring such an axis would need a threshold from the owner.
+- **Should a stop at a repeated key last a frame?** We stop for an instant, which may fall between
+  two rows, so that no row is on the key. Marking both copies gives a hold that can be seen.
+- **Are nine decimal places enough?** Rounding to them uses up two billionths of a unit from each
+  frame's acceleration. That slows a very gentle motor at a very high frame rate, by up to 41%.
 
 ## Rules that must always hold
 1. No motor is ever asked to go faster, or to speed up or brake harder, than its limits, whatever
@@ -35,5 +42,5 @@
 - A moving axis is refused if rounding its rows could use up half of what a limit allows in one
   frame. At 24 fps, that's an acceleration under about 0.0000023, or more if it travels millions.
 - An unknown field or axis in the shot is refused, as are two axes of one name, an axis named "frame"
-  and an `--out` that's the shot itself.
+  and an `--out` that's the shot itself, even by way of a link or of standard input.
 - `--out` is replaced whole or not at all.

@@ -64,9 +64,10 @@ if the rows couldn't be written.
 ## How it works
 
 src/path.stet fits monotone cubics through the keys, and src/cells.stet turns the limits into bounds
-on short cells of that path. src/leg.stet has the forward and backward passes. src/schedule.stet
-carries the range of possible speeds from mark to mark, and src/pacing.stet picks among them. All of
-that works in floats, and only proposes rows, which src/safety.stet then checks in exact integers.
+on short cells of that path, with src/lead.stet for keys that nearly touch. src/leg.stet has the
+forward and backward passes. src/schedule.stet carries the range of possible speeds from mark to
+mark, and src/pacing.stet picks among them. All of that works in floats, and only proposes rows,
+which src/safety.stet then checks in exact integers.
 
 A shot with 1,000 marks and six axes takes about 2 seconds and 250 MB, and both grow with the keys.
 
@@ -99,13 +100,16 @@ A shot with 1,000 marks and six axes takes about 2 seconds and 250 MB, and both 
 **Only tested:**
 - That the solver passes the checks. If it didn't, the program would stop and write nothing.
 - That the move is the quickest. It errs on the slow side, typically by under 0.1%, and is tested to
-  be within 0.5% of a plain solver's. Beside a key where an axis's steps differ a thousandfold in
-  size, it can lose a few percent.
+  be within 0.5% of a plain solver's, even where keys nearly touch. It loses more if a limit is so
+  small, for the frame rate, that rounding to nine places uses up part of it. An acceleration of
+  0.01 loses 0.6% at 240 fps, and 12% at 1,000 fps.
 - That marks which can be met aren't refused, and that the frames in a refusal are accepted when you
   ask for them.
-- That the path is smooth, and keeps within the limits between frames. That all the axes are on a
-  key at the same instant, if it isn't a mark. The check only puts them there within the same frame.
+- That the path is smooth, and keeps within the limits between frames.
+- That each row is a point on that path. The check looks at each axis alone, and only puts them all
+  on a key within the same frame, or at the same instant if it's a mark.
 - Turning a number's digits into billionths, and refusing input that can't be used.
-- That an `--out` file holds what would have been printed, and is replaced whole or not at all.
+- That an `--out` file holds what would have been printed, is replaced whole or not at all, and is
+  never the shot itself.
 - The report's text, and which motor or mark it names. It's compared with the rows on drawn shots,
   with marks and without.
