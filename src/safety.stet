@@ -125,6 +125,8 @@ pub proof fn no_key_is_skipped(move: SafeMove, index: Size, key: Size) {
   spec track = move.rows.tracks[index]
   spec arrival = move.rows.arrivals[key]
   prove passes(axis, move.shot.fps.units, move.rows.arrivals, track, key)
+
+  // The way from one row to the next through the key is a frame's travel at most, so one is near.
   prove 2 * (track[arrival] - axis.keys[key]).abs() * move.shot.fps.units <= axis.max_speed * 1000
     or 2 * (track[max(arrival - 1, 0)] - axis.keys[key]).abs() * move.shot.fps.units
       <= axis.max_speed * 1000
