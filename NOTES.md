@@ -1,19 +1,9 @@
 # Notes
 
 ## Open questions
-- **Should a move with marks still end as early as it possibly can?** That would mean dawdling and
-  then sprinting through the last mark. We stretch the move evenly up to the last mark, and go flat
-  out only after it.
-- **Can a mark lie between two keys?** We say no: a mark is a key that has a frame.
-- **Does "smooth" limit jerk?** The spec names only speed and acceleration. Speeds never jump, but
-  accelerations may.
 - **Should an axis that barely moves shape the path?** Each axis counts by its share of its own
   travel, however small that is. So a billionth of a degree of noise on a still roll axis can change
   the pan between keys by degrees. Ignoring such an axis would need a threshold from the owner.
-- **Should a stop at a repeated key last a frame?** We stop for an instant, which may fall between
-  two rows, so that no row is on the key. Marking both copies gives a hold that can be seen.
-- **Are nine decimal places enough?** Rounding to them uses up two billionths of a unit from each
-  frame's acceleration. That slows a very gentle motor at a very high frame rate, by up to 41%.
 
 ## Rules that must always hold
 1. No motor is ever asked to go faster, or to speed up or brake harder, than its limits, whatever
@@ -28,6 +18,10 @@
 ## Other rules
 - The path depends on the keys' positions alone. An axis with the same position at two keys in a row
   stays still between them.
+- "Smooth" doesn't limit jerk. Speeds never jump, but accelerations may.
+- A move is stretched evenly up to its last mark, and goes flat out only after it.
+- The stop at a repeated key is an instant, which may fall between two rows, so that no row is on
+  the key.
 - A refusal only moves marks later, and never reorders them. When just one mark is too soon to reach,
   its frame is the earliest that the solver can meet. When marks have to make room for each other,
   the frames work but may not be the earliest.
@@ -38,6 +32,8 @@
   frames where it turns or hands over. Waiting is put down to the next mark.
 - Positions are rounded to nine decimal places, and limits are rounded down to nine. Neither may be
   beyond a billion. The frame rate has at most three places, and is at most 1,000,000.
+- Rounding the rows to nine places uses up two billionths of a unit from each frame's acceleration.
+  That slows a very gentle motor at a very high frame rate, by up to 41%.
 - A move can't run past frame 10,000,000, where floats get too coarse to time it.
 - A moving axis is refused if rounding its rows could use up half of what a limit allows in one
   frame. At 24 fps, that's an acceleration under about 0.0000023, or more if it travels millions.
