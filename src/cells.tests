@@ -16,12 +16,24 @@ fn travel(cubic: Cubic, from: F64, to: F64) -> F64 {
   (to - from) * (cubic.slope(from) + 4.0 * cubic.slope((from + to) / 2.0) + cubic.slope(to)) / 6.0
 }
 
+// A cell is too short to meet the bound if it's crossed in under a ten-millionth of a frame. A
+// drawn motor may take 240 frames to reach full speed, so it gains 4e-10 of that speed in such a
+// cell. The bound allows a millionth of that gain, which is just two of a float's last bits.
+//
+// A lead's slope is only as precise as its rise. So where the slope has dropped to a hundredth of
+// the rise, a cell that takes a hundred times as long is too short as well.
+fn is_too_short(frames: F64, ruler: Cubic, cell: Cell) -> Bool {
+  frames * min(1.0, ruler.slope(cell.to) / ruler.rise) < 1e-7
+}
+
 // Returns the most that any motor uses of a limit, at nine points across the cell.
 fn peak_load(segment: Segment, motors: [Motor], cell: Cell, entry: F64, exit: F64) -> F64 {
   ruler = ruler_of(segment, cell)
   first = entry * (ruler.slope(cell.from) / segment.length).powi(2)
   last = exit * (ruler.slope(cell.to) / segment.length).powi(2)
   span = travel(ruler, cell.from, cell.to)
+  frames = 2.0 * span.abs() / (first.sqrt() + last.sqrt())
+  forgiven_bits = if is_too_short(frames, ruler, cell) { 8.0 } else { 0.0 }
   var peak = 0.0
   for step in 0..=8 {
     part = cell.from + (cell.to - cell.from) * F64(step) / 8.0
@@ -31,12 +43,12 @@ fn peak_load(segment: Segment, motors: [Motor], cell: Cell, entry: F64, exit: F6
       bend = (cubic.bend(part) - slope * ruler.bend(part)) / ruler.slope(part).powi(2)
       acceleration = slope * (last - first) / (2.0 * span) + bend * energy
 
-      // Where a tick or two is crossed at full speed, the energies differ only in their last bits,
-      // and the last bits of a slope show in the bend that's worked out above.
+      // In a cell that's too short, the energies differ only in their last bits, and the last bits
+      // of a slope show in the bend that's worked out above.
       bend_scale = cubic.rise * ruler.bend(part) / ruler.slope(part).powi(3)
-      rounding = 8.0 * F64.epsilon() * energy.abs() * ((slope / span).abs() + bend_scale.abs())
+      last_bit = F64.epsilon() * energy.abs() * ((slope / span).abs() + bend_scale.abs())
       peak = max(peak, slope.abs() * energy.abs().sqrt() / motors[axis].speed)
-      peak = max(peak, (acceleration.abs() - rounding) / motors[axis].acceleration)
+      peak = max(peak, (acceleration.abs() - forgiven_bits * last_bit) / motors[axis].acceleration)
     }
   }
 
