@@ -14,6 +14,15 @@ pub fn axis_of(name: Str, speed: F64, acceleration: F64, keys: [F64]) -> Axis {
   }
 }
 
+// Returns the axes of an ordinary crane, with these keys.
+pub fn crane_axes(track: [F64], pan: [F64], roll: [F64]) -> List<Axis> {
+  [
+    axis_of("track", 1.5, 1.0, track),
+    axis_of("pan", 40.0, 60.0, pan),
+    axis_of("roll", 40.0, 60.0, roll),
+  ]
+}
+
 // Each mark is a key's index and its frame.
 pub fn shot_of(axes: [Axis], marks: [(Int, Frame)] = [], fps: FrameRate = 24) -> Shot {
   var keys = axes[0].keys.map(_ => Key { name: none, frame: none })
