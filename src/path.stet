@@ -36,6 +36,16 @@ pub fn fit(shot: Shot) -> List<Segment> {
   })
 }
 
+// A nearly still axis never changes the path of the axes that really move. If two shots have the
+// same such axes, each of those gets the very same cubics in both, whatever else is in the shots.
+pub proof fn noise_has_no_say(one: Shot, other: Shot, in_one: Size, in_other: Size, segment: Size) {
+  require one.really_moving_axes() == other.really_moving_axes()
+  require in_one < one.axes.size, in_other < other.axes.size, segment < one.keys.size - 1
+  require one.axes[in_one] == other.axes[in_other], not one.axes[in_one].is_nearly_still()
+
+  claim identical(fit(one)[segment].axes[in_one], fit(other)[segment].axes[in_other])
+}
+
 fn rise(axis: Axis, segment: Int) -> F64 { F64(axis.keys[segment + 1] - axis.keys[segment]) }
 
 // Each axis counts as a share of its own travel, since meters and degrees can't be added up.

@@ -2,8 +2,8 @@ import random
 import ./cells { Bound }
 import ./path { Cubic }
 import ./search { nearest }
-import ./samples { axis_of, coarse_shot, near_miss_shot, random_shot, shot_of, ticks }
-import ./samples { with_random_marks }
+import ./samples { axis_of, coarse_shot, near_miss_shot, noisy_shot, random_shot, shot_of }
+import ./samples { ticks, with_random_marks }
 import ./shot { Axis, Frame }
 import ./timing { TooLong }
 
@@ -107,6 +107,13 @@ test "keys that nearly touch are passed safely, with marks or without" (seed: u3
   check_marks(with_random_marks(edit rng, shot))
 }
 
+test "nearly still axes pass their keys safely, with marks or without" (seed: u32) {
+  set_time_limit(120s)
+  var rng = random.new(seed)
+  shot = noisy_shot(edit rng)
+  check_marks(with_random_marks(edit rng, shot))
+}
+
 test "a lone mark is offered the frame on which the quickest move passes it, and no earlier one works" {
   var rng = random.new(each(0..20))
   shot = random_shot(edit rng)
@@ -144,20 +151,21 @@ fn parts_near(cubic: Cubic, offset: F64) -> (F64, F64) {
   )
 }
 
-// The exact check looks at each axis alone, so it would let one lag behind the others between keys.
-test "whatever the marks and the limits, each row is one point on the path through the keys" {
-  var rng = random.new(each(0..30))
-  drawn = if rng.chance(0.5) { near_miss_shot(edit rng) } else { random_shot(edit rng) }
-  move = match plan(with_random_marks(edit rng, drawn)) {
+fn move_with_random_marks(edit rng: random.Rng, shot: Shot) -> SafeMove {
+  match plan(with_random_marks(edit rng, shot)) {
     :ready(move, _) | :too_soon(move) => move
   }
+}
 
-  other_crane = drawn.axes.map(axis => Axis { ..axis, max_speed: 1, max_acceleration: 1 })
+// On each row, these axes of the move are at one point on the path that they'd have by themselves.
+fn check_on_path(move: SafeMove, axes: [Axis]) {
+  other_crane = axes.map(axis => Axis { ..axis, max_speed: 1, max_acceleration: 1 })
+  columns = axes.map(axis => move.shot.axes.find(axis) else panic("it's one of the move's"))
   for key, segment in path.fit(shot_of(other_crane, fps: 1)) {
     for frame in move.rows.arrivals[key]..move.rows.arrivals[key + 1] by 3 {
       var first = 0.0, last = 1.0
       for axis, cubic in segment.axes {
-        offset = move.rows.tracks[axis][frame] - drawn.axes[axis].keys[key]
+        offset = move.rows.tracks[columns[axis]][frame] - axes[axis].keys[key]
         (from, to) = parts_near(cubic, F64(offset))
         (first, last) = (max(first, from), min(last, to))
       }
@@ -165,6 +173,23 @@ test "whatever the marks and the limits, each row is one point on the path throu
       expect first <= last
     }
   }
+}
+
+// The exact check looks at each axis alone, so it would let one lag behind the others between keys.
+test "whatever the marks and the limits, each row is one point on the path through the keys" {
+  var rng = random.new(each(0..30))
+  drawn = if rng.chance(0.5) { near_miss_shot(edit rng) } else { random_shot(edit rng) }
+  check_on_path(move_with_random_marks(edit rng, drawn), drawn.axes)
+}
+
+test "the axes that really move follow the path that they would without the nearly still ones" {
+  var rng = random.new(each(0..30))
+  drawn = noisy_shot(edit rng)
+  move = move_with_random_marks(edit rng, drawn)
+  check_on_path(move, drawn.axes)
+
+  moving = drawn.axes.filter(axis => axis.travel() > ticks(0.001))
+  if not moving.is_empty() { check_on_path(move, moving) }
 }
 
 // Returns the share of a limit that's used around the step that starts at `frame`.

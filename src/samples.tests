@@ -1,7 +1,7 @@
 // Shots for the tests of every module.
 import random
 import ./planner
-import ./shot { Axis, Frame, FrameRate, Key, Shot }
+import ./shot { Axis, Frame, FrameRate, Key, Position, Shot }
 
 pub fn ticks(units: F64) -> Int { (units * 1e9).round().to_int() else panic("it's in range") }
 
@@ -91,6 +91,25 @@ pub fn near_miss_shot(edit rng: random.Rng) -> Shot {
   }
 
   shot_of(axes, fps: drawn.fps)
+}
+
+// Returns a shot without marks that has one or two axes which travel 0.001 or less, anywhere among
+// the others. Some have an ordinary motor, and some one so weak that it holds the crane back.
+pub fn noisy_shot(edit rng: random.Rng) -> Shot {
+  shot = if rng.chance(0.5) { near_miss_shot(edit rng) } else { random_shot(edit rng) }
+  var axes = shot.axes
+  for index in 0..rng.between(1, 2) {
+    (level, spread) = (ticks(100.0 * rng.normal()), 10.pow(rng.between(0, 6)))
+    keys: List<Position> = shot.keys.map(
+      _ => level + if rng.chance(0.5) { spread * rng.below(2) } else { rng.between(0, spread) }
+    )
+
+    speed = if rng.chance(0.5) { 40.0 } else { max(F64(spread) * 1e-9, 1e-4) * (0.5 + rng.float()) }
+    motor = axis_of("noise{index}", speed, speed * (0.5 + rng.float()), [])
+    axes.insert(rng.between(0, axes.size), Axis { ..motor, keys })
+  }
+
+  Shot { ..shot, axes }
 }
 
 // Marks some keys at about the frames of the quickest move, so that many are only just possible.

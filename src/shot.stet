@@ -3,6 +3,8 @@
 
 pub const max_ticks = 1_000_000_000_000_000_000
 
+const max_noise_ticks = 1_000_000
+
 // Times are worked out in floats, which can't place a frame precisely enough in a longer move.
 pub const max_frame = 10_000_000
 
@@ -58,6 +60,18 @@ pub fn Axis.travel(self) -> Int {
   highest = @keys.max() else panic("a shot has a key")
   lowest = @keys.min() else panic("a shot has a key")
   highest - lowest
+}
+
+// Such an axis is taken to be standing still, with noise on its keys.
+pub fn Axis.is_nearly_still(self) -> Bool {
+  // No two of its keys are more than 0.001 apart.
+  claim result == every one in @keys { every other in @keys { one - other <= 1_000_000 } }
+
+  @travel() <= max_noise_ticks
+}
+
+pub fn Shot.really_moving_axes(self) -> List<Axis> {
+  @axes.filter(axis => not axis.is_nearly_still())
 }
 
 // Returns what messages call a key, such as `key 2 "door"`. People count keys from 1.
