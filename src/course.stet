@@ -66,8 +66,11 @@ fn refined(course: Course, motors: [Motor]) -> Course {
 fn assemble(segments: [Segment], take cells_by_segment: List<List<Cell>>) -> Course {
   stop = Cap { energy: 0.0, bound: none }
   var all_cells = List<Cell>(), key_boundaries: List<Size> = [0], caps: List<Cap> = [stop]
-  for segment_cells in take cells_by_segment {
-    if segment_cells.is_empty() { caps[all_cells.size] = stop }
+  for key, segment_cells in take cells_by_segment {
+    if key > 0 and path.stops_between(segments[key - 1], segments[key]) {
+      caps[all_cells.size] = stop
+    }
+
     for cell in take segment_cells {
       edit cap = caps[all_cells.size]
       if cell.entry_cap.energy < cap.energy { cap = cell.entry_cap }

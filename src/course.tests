@@ -1,6 +1,6 @@
 import math
 import random
-import ./samples { axis_of, near_miss_shot, random_shot, shot_of }
+import ./samples { axis_of, near_miss_shot, noisy_shot, random_shot, shot_of, ticks }
 
 fn quickest_seconds(shot: Shot) -> F64 {
   course = Course(shot)
@@ -30,6 +30,15 @@ test "one motor can limit the speed, and another the acceleration" {
 test "the crane stops where it turns back, and at a repeated key" {
   expect takes([axis_of("track", 9.0, 1.0, [0.0, 4.0, 4.0, 8.0])], 8.0)
   expect 8.0 <= quickest_seconds(shot_of([axis_of("track", 9.0, 1.0, [0.0, 4.0, 0.0])])) <= 8.02
+}
+
+test "the track stops and waits while a nearly still roll goes through two keys in one sweep" {
+  axes = [
+    axis_of("track", 9.0, 1.0, [0.0, 4.0, 4.0, 4.0, 8.0]),
+    axis_of("roll", 9.0, 0.004, [0.0, 0.0, 0.0003, 0.001, 0.001]),
+  ]
+
+  expect takes(axes, 4.0 + 1.0 + 4.0)
 }
 
 test "limits that nine decimal places can't show are refused, unless the axis stays still" {
@@ -78,6 +87,12 @@ fn plain_cap(shot: Shot, segment: Segment, part: F64) -> F64 {
   low
 }
 
+fn really_moves(shot: Shot, segment: Int) -> Bool {
+  shot.axes.any(
+    axis => axis.travel() > ticks(0.001) and axis.keys[segment] != axis.keys[segment + 1]
+  )
+}
+
 fn plain_seconds(shot: Shot) -> F64 {
   segments = path.fit(shot)
   var steps = List<(Int, F64, F64)>(), energies: List<F64> = [0.0]
@@ -85,6 +100,11 @@ fn plain_seconds(shot: Shot) -> F64 {
     if segment.length == 0.0 {
       energies[steps.size] = 0.0
       continue
+    }
+
+    // The axes that really move stop and wait while only nearly still ones move.
+    if index > 0 and really_moves(shot, index - 1) != really_moves(shot, index) {
+      energies[steps.size] = 0.0
     }
 
     for step in 0..4000 {
@@ -123,6 +143,13 @@ test "the quickest move is within 0.5% of a plain version's on a much finer grid
 test "it's as quick as the plain version's however near its keys are" {
   var rng = random.new(each(0..40))
   shot = near_miss_shot(edit rng)
+  plain = plain_seconds(shot)
+  expect (quickest_seconds(shot) - plain).abs() <= 0.005 * plain
+}
+
+test "it's as quick as the plain version's with noise on its still axes" {
+  var rng = random.new(each(0..40))
+  shot = Shot { ..noisy_shot(edit rng), fps: 1 }  // Rounding would use up more of a weak motor.
   plain = plain_seconds(shot)
   expect (quickest_seconds(shot) - plain).abs() <= 0.005 * plain
 }

@@ -1,9 +1,9 @@
 import random
-import ./samples { axis_of, random_shot, shot_of }
+import ./samples { axis_of, noisy_shot, random_shot, shot_of }
 
 test "each cubic ends on its key, and never turns back on the way" (seed: u32) {
   var rng = random.new(seed)
-  for segment in fit(random_shot(edit rng)) {
+  for segment in fit(random_shot(edit rng)) + fit(noisy_shot(edit rng)) {
     for cubic in segment.axes {
       noise = 1e-12 * cubic.rise.abs()
       expect (cubic.offset(1.0) - cubic.rise).abs() <= noise
@@ -15,12 +15,16 @@ test "each cubic ends on its key, and never turns back on the way" (seed: u32) {
   }
 }
 
-test "the path has no corner at a key" (seed: u32) {
+test "the path has no corner at a key, unless the crane stops there" (seed: u32) {
   var rng = random.new(seed)
-  segments = fit(random_shot(edit rng))
+  check_corners(fit(random_shot(edit rng)))
+  check_corners(fit(noisy_shot(edit rng)))
+}
+
+fn check_corners(segments: [Segment]) {
   for key in 1..segments.size {
     (before, after) = (segments[key - 1], segments[key])
-    if before.length == 0.0 or after.length == 0.0 { continue }
+    if stops_between(before, after) { continue }
     for axis, cubic in before.axes {
       arriving = cubic.end_slope / before.length
       leaving = after.axes[axis].start_slope / after.length

@@ -65,7 +65,9 @@ pub fn Axis.travel(self) -> Int {
 // Such an axis is taken to be standing still, with noise on its keys.
 pub fn Axis.is_nearly_still(self) -> Bool {
   // No two of its keys are more than 0.001 apart.
-  claim result == every one in @keys { every other in @keys { one - other <= 1_000_000 } }
+  claim result == every one in @keys {
+    every other in @keys { one - other <= 1_000_000 }
+  }
 
   @travel() <= max_noise_ticks
 }
