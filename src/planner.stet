@@ -33,5 +33,5 @@ pub fn plan(shot: Shot) -> Outcome {
     else panic("the planned move failed its safety check")
 
   if move.shot.keys != shot.keys { return :too_soon(move) }
-  :ready(move, stretches.find(course, timings))
+  :ready(move, stretches.find(shot, course, timings))
 }

@@ -1,6 +1,7 @@
 import random
 import ./planner
-import ./samples { axis_of, coarse_shot, random_shot, shot_of, with_random_marks }
+import ./samples { axis_of, coarse_shot, crane_axes, noisy_shot, random_shot, shot_of }
+import ./samples { ticks, with_random_marks }
 
 fn lines_for(shot: Shot) -> List<Text> {
   text = match planner.plan(shot) {
@@ -37,6 +38,48 @@ test "a wait is put down to the mark, and the run-up after it to the motor" {
     "0-277    the mark at key 2 (track acceleration peaks at 11%)",
     "277-386  track acceleration",
   ]
+}
+
+test "a nearly still axis is named while the others wait for it" {
+  axes = [
+    axis_of("track", 9.0, 1.0, [0.0, 3.9, 3.9]),
+    axis_of("roll", 9.0, 0.004, [0.0, 0.0, 0.001]),
+  ]
+  expect lines_for(shot_of(axes, fps: 10))[2..]
+    == ["0-39    track acceleration", "39-50   roll acceleration"]
+}
+
+test "a nearly still axis that makes the crane brake is named, though it takes under a frame" {
+  axes = crane_axes([0.0, 4.0, 4.000001, 8.0], [0.0; 4], [0.0, 0.0, 1e-6, 1e-6])
+  expect lines_for(shot_of(axes))[2..] == [
+    "0-36     track acceleration",
+    "36-64    track speed",
+    "64-99    track acceleration",
+    "99-100   roll acceleration",
+    "100-136  track acceleration",
+    "136-164  track speed",
+    "164-200  track acceleration",
+  ]
+}
+
+test "a nearly still axis is named if the move would be shorter without it" {
+  set_time_limit(120s)
+  var rng = random.new(each(0..60))
+  drawn = noisy_shot(edit rng)
+  moving = drawn.axes.filter(axis => axis.travel() > ticks(0.001))
+  if moving.is_empty() { return }
+
+  // A quick motor is the hard one to name, as it's only at its limit for an instant.
+  quick = drawn.axes.filter(axis => moving.has(axis) or axis.max_speed >= ticks(1.0))
+  noisy = Shot { ..drawn, axes: each(drawn.axes, quick) }
+
+  :ready(move, found) = planner.plan(noisy) else panic("it has no marks")
+  :ready(alone, _) = planner.plan(Shot { ..noisy, axes: moving }) else panic("it has no marks")
+  if move.last_frame() > alone.last_frame() + 1 {
+    expect found.any(
+      stretch => stretch.cause is :motor(bound) and not moving.has(noisy.axes[bound.axis])
+    )
+  }
 }
 
 test "a shot that goes nowhere has no stretches" {
@@ -147,6 +190,14 @@ fn check_drawn_reports(seed: u32) {
 test "the rows bear out the report, with marks or without" (seed: u32) {
   set_time_limit(120s)
   check_drawn_reports(seed)
+}
+
+test "the rows bear out the report when there's noise on a still axis" {
+  set_time_limit(120s)
+  var rng = random.new(each(0..40))
+  drawn = noisy_shot(edit rng)
+  check_report(drawn)
+  check_report(with_random_marks(edit rng, drawn))
 }
 
 test "the drawn shots in which a motor was once blamed for a wait" {

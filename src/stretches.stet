@@ -1,6 +1,7 @@
 // Splits a move into stretches, each held back by one limit of one motor, or by a mark.
 import ./cells { Bound, Cap, Ramp }
 import ./course { Course }
+import ./shot { Shot }
 import ./timing { Timing, total_frames }
 
 pub type Cause = motor(Bound) | mark(key: Size)
@@ -19,9 +20,10 @@ pub spec fn cover(all: [Stretch], last_frame: Int) -> Bool {
     and every at in 1..all.size { all[at - 1].to == all[at].from }
 }
 
-pub fn find(course: Course, timings: [Timing]) -> List<Stretch> {
+pub fn find(shot: Shot, course: Course, timings: [Timing]) -> List<Stretch> {
   claim cover(result, total_frames(timings))
 
+  noisy = noisy_axes(shot)
   var found = List<Stretch>(), frame = 0
   for index, timing in timings {
     invariant frame == total_frames(timings[..index]) and cover(found, frame)
@@ -29,7 +31,11 @@ pub fn find(course: Course, timings: [Timing]) -> List<Stretch> {
     leg = course.leg(timing.from_key, timing.to_key)
     quickest = leg.fastest(timing.profile[0], timing.profile[leg.cells.size])
     for step in 0..timing.frames {
-      cause = cause_of_step(course, timing, quickest, F64(step))
+      var cause = cause_of_step(course, timing, quickest, F64(step))
+      if cause is :motor(bound) and not noisy.has(bound.axis) {
+        if brief_bound(course, timing, F64(step), noisy) is some(brief) { cause = :motor(brief) }
+      }
+
       if edit found.last() is some(stretch) and stretch.cause == cause {
         stretch.to += 1
       } else {
@@ -43,6 +49,31 @@ pub fn find(course: Course, timings: [Timing]) -> List<Stretch> {
   found
 }
 
+// Returns the nearly still axes that move at all, if there are others for them to hold back.
+fn noisy_axes(shot: Shot) -> List<Int> {
+  if shot.really_moving_axes().is_empty() { return [] }
+  List
+    .filled_by(shot.axes.size, axis => axis)
+    .filter(axis => shot.axes[axis].is_nearly_still() and shot.axes[axis].travel() > 0)
+}
+
+// A nearly still axis may be at its limit for an instant, and make the others brake for many
+// frames. So this looks for one of `axes` in every cell that begins during the step.
+fn brief_bound(course: Course, timing: Timing, start: F64, axes: [Int]) -> Bound? {
+  if axes.is_empty() { return none }
+
+  starts = timing.times[..timing.times.size - 1]
+  for at in starts.partition_point(time => time < start)..starts.partition_point(
+    time => time < start + 1.0
+  ) {
+    if reached_bound(course, timing, at, bound => axes.has(bound.axis)) is some(bound) {
+      return bound
+    }
+  }
+
+  none
+}
+
 // A step is judged by its middle. The move's last step may end early. `quickest` is the fastest
 // profile that has the same two ends as the timing's.
 fn cause_of_step(course: Course, timing: Timing, quickest: [F64], start: F64) -> Cause {
@@ -50,7 +81,7 @@ fn cause_of_step(course: Course, timing: Timing, quickest: [F64], start: F64) ->
   if cell_count == 0 { return :mark(timing.to_key) }
 
   at = timing.cell_at((start + min(start + 1.0, timing.times[cell_count])) / 2.0)
-  if reached_bound(course, timing, at) is some(bound) { return :motor(bound) }
+  if reached_bound(course, timing, at, _ => true) is some(bound) { return :motor(bound) }
 
   // The crane may do all its waiting in one cell, between braking hard and speeding up again.
   cell = course.cells[course.key_boundaries[timing.from_key] + at]
@@ -59,7 +90,8 @@ fn cause_of_step(course: Course, timing: Timing, quickest: [F64], start: F64) ->
 
   // In the cell where one limit hands over to another, neither is reached, so its neighbors count.
   for neighbor in [at + 1, at - 1] {
-    if 0 <= neighbor < cell_count and reached_bound(course, timing, neighbor) is some(bound) {
+    if 0 <= neighbor < cell_count
+        and reached_bound(course, timing, neighbor, _ => true) is some(bound) {
       return :motor(bound)
     }
   }
@@ -67,22 +99,23 @@ fn cause_of_step(course: Course, timing: Timing, quickest: [F64], start: F64) ->
   :mark(timing.to_key)
 }
 
-fn reached_bound(course: Course, timing: Timing, at: Int) -> Bound? {
+fn reached_bound(course: Course, timing: Timing, at: Int, counts: fn(Bound) -> Bool) -> Bound? {
   index = course.key_boundaries[timing.from_key] + at
   cell = course.cells[index]
   (entry, exit) = (timing.profile[at], timing.profile[at + 1])
-  reached_ramp(cell.forward, entry, exit)
-    else reached_ramp(cell.backward, exit, entry)
-    else reached_cap(course.caps[index], entry)
-    else reached_cap(course.caps[index + 1], exit)
+  reached_ramp(cell.forward, entry, exit, counts)
+    else reached_ramp(cell.backward, exit, entry, counts)
+    else reached_cap(course.caps[index], entry, counts)
+    else reached_cap(course.caps[index + 1], exit, counts)
 }
 
-fn reached_ramp(ramps: [Ramp], near: F64, far: F64) -> Bound? {
-  ramps.first_where(ramp => is_at(far, ramp.reach(near)))?.bound
+fn reached_ramp(ramps: [Ramp], near: F64, far: F64, counts: fn(Bound) -> Bool) -> Bound? {
+  ramps.first_where(ramp => counts(ramp.bound) and is_at(far, ramp.reach(near)))?.bound
 }
 
-fn reached_cap(cap: Cap, energy: F64) -> Bound? {
-  if is_at(energy, cap.energy) { cap.bound } else { none }
+fn reached_cap(cap: Cap, energy: F64, counts: fn(Bound) -> Bool) -> Bound? {
+  bound = try cap.bound
+  if counts(bound) and is_at(energy, cap.energy) { bound } else { none }
 }
 
 fn is_at(energy: F64, most: F64) -> Bool { energy >= most * (1.0 - 1e-12) }
