@@ -1,14 +1,16 @@
 import random
 import ./path
-import ./samples { near_miss_shot, random_shot }
+import ./samples { near_miss_shot, noisy_shot, random_shot }
 import ./shot { Shot }
 
 // Returns the cubic whose acceleration is constant in the cell: its lead's, or the path's length.
 fn ruler_of(segment: Segment, cell: Cell) -> Cubic {
   length = segment.length
   lead = cell.lead else return Cubic { rise: length, start_slope: length, end_slope: length }
-  segment.axes.first_where(cubic => (cubic.slope(cell.from) / length).abs() == lead.first)
-    else panic("a lead is one of the axes")
+  segment.axes.first_where(cubic => {
+    (cubic.slope(cell.from) / length).abs() == lead.first
+      and (cubic.slope(cell.to) / length).abs() == lead.last
+  }) else panic("a lead is one of the axes")
 }
 
 // Returns how far a cubic goes from one part to another, by Simpson's rule, which is exact here.
@@ -94,6 +96,13 @@ test "what a cell allows between keys that nearly touch is within limits too" (s
   set_time_limit(120s)
   var rng = random.new(seed)
   shot = near_miss_shot(edit rng)
+  for segment in path.fit(shot) { check_cells(edit rng, segment, motors_of(shot)) }
+}
+
+test "what a cell allows is within a nearly still axis's limits too" {
+  set_time_limit(120s)
+  var rng = random.new(each(0..40))
+  shot = noisy_shot(edit rng)
   for segment in path.fit(shot) { check_cells(edit rng, segment, motors_of(shot)) }
 }
 

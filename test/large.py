@@ -67,6 +67,20 @@ def test_a_thousand_keys():
     check_refused_then_accepted(shot)
 
 
+def test_a_thousand_keys_with_noise():
+    # The roll only has noise, and nothing else moves on the way to every tenth key.
+    shot = winding_shot(1000)
+    keys = shot["keys"]
+    for index, key in enumerate(keys):
+        if index % 10 == 9:
+            key["at"] = dict(keys[index - 1]["at"])
+        key["at"]["roll"] = round(0.0005 * math.sin(index * index), 9)
+    check_rows(shot)
+    for index, key in enumerate(keys):
+        key["frame"] = 40 * index
+    check_refused_then_accepted(shot)
+
+
 def test_a_mark_on_every_frame():
     # These marks speed up at 0.4 m/s², which the motor can follow.
     keys = [{"at": {"track": round(0.2 * (frame / 24) ** 2, 9)}, "frame": frame} for frame in range(200)]
@@ -91,5 +105,6 @@ def test_the_longest_move():
 
 
 test_a_thousand_keys()
+test_a_thousand_keys_with_noise()
 test_a_mark_on_every_frame()
 test_the_longest_move()
