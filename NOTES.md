@@ -1,9 +1,7 @@
 # Notes
 
 ## Open questions
-- **Should an axis that barely moves shape the path?** Each axis counts by its share of its own
-  travel, however small that is. So a billionth of a degree of noise on a still roll axis can change
-  the pan between keys by degrees. Ignoring such an axis would need a threshold from the owner.
+None.
 
 ## Rules that must always hold
 1. No motor is ever asked to go faster, or to speed up or brake harder, than its limits, whatever
@@ -14,6 +12,9 @@
 5. A mark that comes too soon is refused, no rows are written, and the frames that are offered work.
    An offer keeps every mark, adds none, moves none earlier and moves at least one.
 6. No time is wasted: without marks, some motor is at its limit all the way, and the report names it.
+7. A nearly still axis never changes the path of the axes that really move.
+8. Every axis, however little it moves, passes its own keys in order, is exactly on each mark, and
+   keeps within its limits.
 
 ## Other rules
 - The path depends on the keys' positions alone. An axis with the same position at two keys in a row
@@ -25,11 +26,14 @@
 - A refusal only moves marks later, and never reorders them. When just one mark is too soon to reach,
   its frame is the earliest that the solver can meet. When marks have to make room for each other,
   the frames work but may not be the earliest.
-- Marks on a repeated key may share a frame.
+- Marks on a repeated key may share a frame, unless a nearly still axis differs between them.
+- While the other axes wait, nearly still ones start and end at rest, but don't stop at keys between.
 - The solver keeps a hair under each limit, so a move that would take exactly 48 frames takes 49.
 - If the last key isn't a mark, the last row is the first frame on which the crane has stopped.
 - The report judges each frame's step by its middle, so a motor that it names may ease off for a few
   frames where it turns or hands over. Waiting is put down to the next mark.
+- A nearly still axis may hold the others back for much less than a frame. So unless a mark holds
+  back that step, the report names such an axis if it reaches a limit at any point in it.
 - Positions are rounded to nine decimal places, and limits are rounded down to nine. Neither may be
   beyond a billion. The frame rate has at most three places, and is at most 1,000,000.
 - Rounding the rows to nine places uses up two billionths of a unit from each frame's acceleration.

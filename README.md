@@ -61,6 +61,18 @@ if the rows couldn't be written.
 - To stop at a key, repeat it. To hold there, give both copies a frame. A frame on the first key
   holds the crane until then.
 
+### Noise on a still axis
+
+An axis is *nearly still* if its highest and lowest keys, rounded to nine places, are at most 0.001
+apart.
+
+- It has no say in the path of the other axes. They follow the path that they would without it.
+- It still passes its own keys in order, is exactly on each mark, and keeps within its own limits.
+  Those can hold the crane back, mostly between keys that nearly touch, and then the report names it.
+- Where two keys in a row differ only on nearly still axes, the others stop and wait while those
+  move. So marks on two such keys can't share a frame.
+- If every axis is nearly still, they all shape the path.
+
 ## How it works
 
 src/path.stet fits monotone cubics through the keys, and src/cells.stet turns the limits into bounds
@@ -95,6 +107,8 @@ A shot with 1,000 marks and six axes takes about 2 seconds and 250 MB, and both 
   the search. Each moved mark is named with its new frame, and no rows are written.
 - Once the command line is accepted, it exits with 0 just when it has written the rows, and with 1
   just when it has refused a mark.
+- An axis that really moves is fitted with the very same curves, whichever nearly still axes are in
+  the shot.
 - The stretches that the report is given cover the whole move, with no gap or overlap.
 
 **Only tested:**
@@ -102,12 +116,15 @@ A shot with 1,000 marks and six axes takes about 2 seconds and 250 MB, and both 
 - That the move is the quickest. It errs on the slow side, typically by under 0.1%, and is tested to
   be within 0.5% of a plain solver's, even where keys nearly touch. It loses more if a limit is so
   small, for the frame rate, that rounding to nine places uses up part of it. An acceleration of
-  0.01 loses 0.6% at 240 fps, and 12% at 1,000 fps.
+  0.01 loses 0.6% at 240 fps, and 12% at 1,000 fps. It can also lose where keys nearly touch and a
+  nearly still axis is so weak that it sets the pace. The worst of 6,000 drawn shots lost 8%.
 - That marks which can be met aren't refused, and that the frames in a refusal are accepted when you
   ask for them.
 - That the path is smooth, and keeps within the limits between frames.
 - That each row is a point on that path. The check looks at each axis alone, and only puts them all
   on a key within the same frame, or at the same instant if it's a mark.
+- That the crane stops where the other axes wait for a nearly still one, and that all the axes shape
+  the path if all are nearly still.
 - Turning a number's digits into billionths, and refusing input that can't be used.
 - That an `--out` file holds what would have been printed, is replaced whole or not at all, and is
   never the shot itself.
