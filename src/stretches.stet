@@ -63,9 +63,9 @@ fn brief_bound(course: Course, timing: Timing, start: F64, axes: [Int]) -> Bound
   if axes.is_empty() { return none }
 
   starts = timing.times[..timing.times.size - 1]
-  for at in starts.partition_point(time => time < start)..starts.partition_point(
-    time => time < start + 1.0
-  ) {
+  from = starts.partition_point(time => time < start)
+  to = starts.partition_point(time => time < start + 1.0)
+  for at in from..to {
     if reached_bound(course, timing, at, bound => axes.has(bound.axis)) is some(bound) {
       return bound
     }
