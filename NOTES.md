@@ -1,7 +1,13 @@
 # Notes
 
 ## Open questions
-None.
+- A shot with no `hold` or `takes` can run past frame 10,000,000, by the way that follows its last
+  mark. The ticket says that no move can, and also that such shots stay as they were. They stay, and
+  only a shot with one of the new fields is held to the limit. Should the others be too?
+- What does a free way "need", when frames are shared? Here it's the fewest frames with which every
+  mark can still be met, so it counts having to pass a mark slowly.
+- When does the crane reach a key that isn't timed, and repeats a held key? Here it's when the hold
+  ends, so that the cue sheet's frames never go back.
 
 ## Rules that must always hold
 1. No motor is ever asked to go faster, or to speed up or brake harder, than its limits, whatever
@@ -9,29 +15,42 @@ None.
 2. There is exactly one row for each frame, from the first key to the last.
 3. On a mark's frame, the crane is exactly on that mark.
 4. The crane passes the keys in their order. It never skips one, backs up or swings beyond one.
-5. A mark that comes too soon is refused, no rows are written, and the frames that are offered work.
-   An offer keeps every mark, adds none, moves none earlier and moves at least one.
-6. No time is wasted: without marks, some motor is at its limit all the way, and the report names it.
+5. A mark that comes too soon is refused, no rows or cues are written, and the numbers that are
+   offered work. An offer keeps every mark and hold, adds none, lowers no `frame` or `takes`, and
+   raises at least one.
+6. No time is wasted: without marks, some motor is at its limit all the way, but for the holds, and
+   the report names it.
 7. A nearly still axis never changes the path of the axes that really move.
 8. Every axis, however little it moves, passes its own keys in order, is exactly on each mark, and
    keeps within its limits.
+9. Every hold and every `takes` lasts exactly the frames that were asked for, or the shot is refused.
+10. Holds and `takes` never change the path, only its timing.
+11. The cue sheet's frames are those of the rows.
+12. A shot isn't refused if some way of sharing out its frames would meet it.
 
 ## Other rules
 - The path depends on the keys' positions alone. An axis with the same position at two keys in a row
   stays still between them.
 - "Smooth" doesn't limit jerk. Speeds never jump, but accelerations may.
-- A move is stretched evenly up to its last mark, and goes flat out only after it.
+- A move is stretched evenly up to its last mark, and goes flat out only after it. So does a free way
+  to a hold that has no `frame` at or after it, which rests for what's left of its last frame.
+- Shares are rounded down, and the frames left over go to the largest fractions, the earliest first.
+  If none of the free ways needs a frame, the last gets them all.
+- If the sharing before a `frame` and the sharing after it can't both be even, the earlier one wins.
 - The stop at a repeated key is an instant, which may fall between two rows, so that no row is on
   the key.
 - A refusal only moves marks later, and never reorders them. When just one mark is too soon to reach,
-  its frame is the earliest that the solver can meet. When marks have to make room for each other,
-  the frames work but may not be the earliest.
+  its number is the least that the solver can meet. When marks have to make room for each other,
+  the numbers work but may not be the least.
 - Marks on a repeated key may share a frame, unless a nearly still axis differs between them.
 - While the other axes wait, nearly still ones start and end at rest, but don't stop at keys between.
 - The solver keeps a hair under each limit, so a move that would take exactly 48 frames takes 49.
 - If the last key isn't a mark, the last row is the first frame on which the crane has stopped.
 - The report judges each frame's step by its middle, so a motor that it names may ease off for a few
-  frames where it turns or hands over. Waiting is put down to the next mark.
+  frames where it turns or hands over. Waiting is put down to the next mark, or on a free way, to the
+  next `frame`.
+- A key that isn't timed is cued on the first row that's exactly on it or past it. For the last key,
+  that can be a frame before the move ends, if less than a billionth of a unit was left to go.
 - A nearly still axis may hold the others back for much less than a frame. So unless a mark holds
   back that step, the report names such an axis if it reaches a limit at any point in it.
 - Positions are rounded to nine decimal places, and limits are rounded down to nine. Neither may be
