@@ -1,8 +1,9 @@
-// crane SHOT [--out FILE]
+// crane SHOT [--out FILE] [--cues]
 import cli
 import io
 import system
 import ./course { LimitTooFine }
+import ./cues
 import ./planner
 import ./report
 import ./sheet
@@ -15,9 +16,10 @@ import ./timing { TooLong }
 data Options {
   shot: cli.FileOrDash,  // the shot, as JSON, or - for standard input
   out: cli.File?,        // write the rows to this file, and not to standard output
+  cues: Bool,            // print when the crane gets to each key and leaves it, and not the rows
 }
 
-Options is cli.Cli { shot as "SHOT", out as "-o --out FILE" }
+Options is cli.Cli { shot as "SHOT", out as "-o --out FILE", cues as "--cues" }
 
 type Failure = bad_input(Text) | too_soon(Text) | write_failed(Text)
 
@@ -58,11 +60,21 @@ claim before sheet.write(_, out) {
   any cli.read<Options>(_, _, _, _, _) returned options { out == options.out?.path() }
 }
 
+// The same goes for the cue sheet, and any rows that are written are those of its move.
+claim before cues.print(move) {
+  was_read(move.shot)
+    and not cues.print called
+    and (not sheet.write called or sheet.write(move: move) returned _)
+}
+
+claim before sheet.write(_, _) { not cues.print called }
+
 // The report is about the move that was written, with the stretches that were planned for it.
 claim before report.summary(move, found) {
-  sheet.write(move: move) returned _ and any planner.plan(_) returned outcome {
-    outcome is :ready(ready, planned) and ready == move and planned == found
-  }
+  (sheet.write(move: move) returned _ or cues.print(move) returned _)
+    and any planner.plan(_) returned outcome {
+      outcome is :ready(ready, planned) and ready == move and planned == found
+    }
 }
 
 // A refusal is about the shot that was read, and its frames are those of a safe move.
@@ -73,7 +85,7 @@ claim before report.refusal(asked, offer) {
 
 claim never uses files except [files.read, io.save_or_print]
 claim never uses io.save_or_print except [sheet.write]
-claim never uses Stdout except [cli.read, cli.report, sheet.write]
+claim never uses Stdout except [cli.read, cli.report, cues.print, sheet.write]
 
 fn read_shot(options: Options) -> Shot { shot_file.parse(open_shot(options).read_all()) }
 
@@ -112,7 +124,16 @@ fn run(options: Options) {
 
   match outcome {
     :ready(move, stretches) => {
-      sheet.write(move, options.out?.path()) catch e { fail Failure.write_failed("{e}") }
+      if options.out is not none or not options.cues {
+        sheet.write(move, options.out?.path()) catch e {
+          fail Failure.write_failed("the rows: {e}")
+        }
+      }
+
+      if options.cues {
+        cues.print(move) catch e { fail Failure.write_failed("the cue sheet: {e}") }
+      }
+
       io.print_error(report.summary(move, stretches))
     }
     :too_soon(offer) => fail Failure.too_soon(report.refusal(asked, offer.shot).join("\n"))
@@ -123,15 +144,26 @@ fn complain(exit_code: u8, message: Str) -> u8 {
   io.report(exit_code, "crane: {system.unquoted_line(message)}")
 }
 
+// The cue sheet takes the place of the rows on standard output, but not in a file.
+spec fn has_written(options: Options) -> Bool {
+  (cues.print returned _) == options.cues
+    and (sheet.write returned _) == (options.out is not none or not options.cues)
+}
+
 fn main() -> u8 {
-  // Once the command line is accepted, it exits with 0 just when it has written the rows, and with
-  // 1 just when it has refused a mark. Then it prints the refusal, and writes nothing.
-  claim not run called or (result == 0) == (sheet.write returned _)
+  // Once the command line is accepted, it exits with 0 just when it has written what was asked
+  // for, and with 1 just when it has refused a mark. Then it prints the refusal, and writes
+  // nothing.
+  claim not run called
+    or any cli.read<Options>(_, _, _, _, _) returned asked { (result == 0) == has_written(asked) }
+
   claim not run called or (result == 1) == (planner.plan returned :too_soon(_))
   claim not planner.plan returned :too_soon(_)
-    or (sheet.write never called and any report.refusal(_, _) returned lines {
-      any io.print_error(text) returned _ { text == lines.join("\n") }
-    })
+    or (sheet.write never called
+      and cues.print never called
+      and any report.refusal(_, _) returned lines {
+        any io.print_error(text) returned _ { text == lines.join("\n") }
+      })
 
   options = cli.read<Options>("crane") catch e { return cli.report(e) }
   run(options) catch failure {
@@ -141,7 +173,7 @@ fn main() -> u8 {
         1
       }
       :bad_input(message) => complain(2, message)
-      :write_failed(message) => complain(3, "couldn't write the rows: {message}")
+      :write_failed(message) => complain(3, "couldn't write {message}")
     }
   }
 

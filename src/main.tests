@@ -44,6 +44,22 @@ test "the rows go to standard output, or to a file" with scenarios {
   })
 }
 
+test "the cue sheet takes the place of the rows on standard output, but not in a file"
+    with scenarios {
+  with_tool(() => {
+    cued = CommandResult {
+      stdout: "key,name,arrives,leaves\n1,,0,0\n2,door,4,4\n",
+      stderr: slide_summary,
+    }
+
+    expect run_command("slide.json --cues") == cued
+    expect run_command("slide.json --cues --out old.csv") == cued
+    expect read_file("old.csv") == slide_rows
+    expect run_command("- --cues", input: slide.replace("door", `the \"door\", left`)).stdout
+      .ends_with("\n2,\"the \"\"door\"\", left\",4,4\n")
+  })
+}
+
 test "a mark that comes too soon is refused with a frame that works, and nothing is written"
     with scenarios {
   with_tool(() => {
@@ -54,6 +70,7 @@ test "a mark that comes too soon is refused with a frame that works, and nothing
     }
 
     expect run_command("soon.json") == refusal
+    expect run_command("soon.json --cues") == refusal
     expect run_command("soon.json --out old.csv") == refusal
     expect read_file("old.csv") == "old"
     expect run_command("-", input: slide.replace(`"frame": 4`, `"frame": 3`)).exit_code == 0
@@ -87,6 +104,8 @@ test "input that can't be used exits with 2" with scenarios {
 test "rows that can't be written exit with 3" with scenarios {
   with_tool(() => {
     expect run_command("slide.json -o missing/rows.csv").exit_code == 3
+    cued = run_command("slide.json --cues -o missing/rows.csv")
+    expect cued.exit_code == 3 and cued.stdout == ""
   })
 }
 
