@@ -8,11 +8,11 @@ pub data Cue { arrives: Size, leaves: Size }
 // Returns a cue for each key.
 pub fn find(move: SafeMove) -> List<Cue> {
   var found = List<Cue>(), left = 0
-  for index, key in move.shot.keys {
+  for index in 0..move.shot.keys.size {
     var arrives = move.rows.arrivals[index]
 
     // The solver's arrival comes from floats, and the rows may be on the key before it.
-    if key.frame is none {
+    if not move.shot.is_timed(index) {
       while arrives > left and is_on_key(move, index, arrives - 1) { arrives -= 1 }
     }
 

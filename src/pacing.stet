@@ -1,49 +1,50 @@
-// Stretches each leg between two marks to take exactly its frames.
+// Stretches each leg between two beats to take exactly its frames.
 //
 // A *pace* is a speed as a share of the quickest move's at the same point. At a steady pace, the
 // move looks like the quickest one played slowly, so it eases in and out.
 import ./course { Course }
 import ./leg { Leg, fastest_under }
-import ./schedule { Mark, Window }
+import ./schedule { Beat, Window }
 import ./search { nearest }
 import ./timing { Timing }
 
-// Returns timings from the first key to the last. The marks are `schedule.workable_marks`.
-pub fn timings(course: Course, marks: [Mark]) -> List<Timing> {
-  last = marks[marks.size - 1]
+// Returns timings from the first key to the last. The beats are `schedule.workable_beats`.
+pub fn timings(course: Course, beats: [Beat]) -> List<Timing> {
+  last = beats[beats.size - 1]
   last_key = course.key_boundaries.size - 1
-  var exit = natural_energy(course, marks, marks.size - 1)
+  var exit = natural_energy(course, beats, beats.size - 1)
   var found: List<Timing> = [
     timing.flat_out(course.leg(last.key, last_key), last.key, last_key, exit),
   ]
 
-  // This goes backward, because every energy in a mark's window can be reached from the one before.
-  for at in reverse 1..marks.size {
-    (from, to) = (marks[at - 1], marks[at])
+  // This goes backward, because every energy in a beat's window can be reached from the one before.
+  for at in reverse 1..beats.size {
+    (from, to) = (beats[at - 1], beats[at])
     leg = course.leg(from.key, to.key)
-    frames = to.frame - from.frame
-    profile = stretch(leg, F64(frames), from.window, natural_energy(course, marks, at - 1), exit)
+    frames = to.arrival - from.arrival
+    profile = stretch(leg, F64(frames), from.window, natural_energy(course, beats, at - 1), exit)
     exit = profile[0]
     found.push(timing.exactly(leg, from.key, to.key, profile, frames))
   }
 
+  found.push(timing.waiting(0, beats[0].arrival))
   found.reversed()
 }
 
-// Returns how many times longer than in the quickest move the leg up to a mark takes.
-fn slowdown(course: Course, marks: [Mark], at: Int) -> F64 {
-  if at == 0 or at == marks.size { return 1.0 }
-  leg = course.leg(marks[at - 1].key, marks[at].key)
+// Returns how many times longer than in the quickest move the leg up to a beat takes.
+fn slowdown(course: Course, beats: [Beat], at: Int) -> F64 {
+  if at == 0 or at == beats.size { return 1.0 }
+  leg = course.leg(beats[at - 1].key, beats[at].key)
   if leg.cells.is_empty() { return 1.0 }
-  F64(marks[at].frame - marks[at - 1].frame) / leg.duration(leg.ceiling)
+  F64(beats[at].arrival - beats[at - 1].arrival) / leg.duration(leg.ceiling)
 }
 
-// Returns the energy in a mark's window that's nearest to a pace between those on its two sides.
-fn natural_energy(course: Course, marks: [Mark], at: Int) -> F64 {
-  mark = marks[at]
-  pace = 2.0 / (slowdown(course, marks, at) + slowdown(course, marks, at + 1))
-  energy = course.fastest[course.key_boundaries[mark.key]] * pace * pace
-  energy.clamp(mark.window.low, mark.window.high)
+// Returns the energy in a beat's window that's nearest to a pace between those on its two sides.
+fn natural_energy(course: Course, beats: [Beat], at: Int) -> F64 {
+  beat = beats[at]
+  pace = 2.0 / (slowdown(course, beats, at) + slowdown(course, beats, at + 1))
+  energy = course.fastest[course.key_boundaries[beat.key]] * pace * pace
+  energy.clamp(beat.window.low, beat.window.high)
 }
 
 // Returns a profile that takes `frames`, ends with `exit`, and starts within `entries`, as near to

@@ -4,8 +4,9 @@ import ./pacing
 import ./safety { SafeMove }
 import ./sampling
 import ./schedule
-import ./shot { Shot, is_offer_for }
+import ./shot { Shot, is_offer_for, max_frame }
 import ./stretches { Stretch }
+import ./timing { TooLong }
 
 pub type Outcome =
   | ready(SafeMove, List<Stretch>)
@@ -22,13 +23,24 @@ pub fn plan(shot: Shot) -> Outcome {
   claim if succeeds and result is :too_soon(offer) { is_offer_for(shot, offer.shot) }
 
   course = Course(shot)
-  marks = schedule.workable_marks(shot, course)
+  beats = schedule.workable_beats(shot, course)
   var keys = shot.keys
-  for mark in marks[1..] { keys[mark.key].frame = mark.frame }
+  for beat in beats[1..] {
+    match beat.way {
+      :until(frame) => keys[beat.key].frame = frame
+      :takes(frames) => keys[beat.key].takes = frames
+    }
+  }
 
   // Frames that are only offered are planned and checked in full too, so that they're sure to work.
   workable = Shot { ..shot, keys }
-  timings = pacing.timings(course, marks)
+  timings = pacing.timings(course, beats)
+
+  // A shot that's timed by frames alone has always been let off its last leg (see NOTES.md).
+  if timings.sum(timing => timing.frames) > max_frame and not shot.has_only_frames() {
+    fail TooLong {}
+  }
+
   move = safety.approve(workable, sampling.sample(workable, course, timings))
     else panic("the planned move failed its safety check")
 

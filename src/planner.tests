@@ -4,7 +4,7 @@ import ./path { Cubic }
 import ./search { nearest }
 import ./samples { axis_of, coarse_shot, near_miss_shot, noisy_shot, random_shot, shot_of }
 import ./samples { ticks, with_random_marks }
-import ./shot { Axis, Frame }
+import ./shot { Axis, Frame, Key }
 import ./timing { TooLong }
 
 // `plan` checks its own rows against the limits, the marks and the keys, and panics if they fail.
@@ -57,6 +57,25 @@ test "the largest and the smallest distances are planned" {
 
 test "a move of more than ten million frames is refused" {
   expect plan(shot_of([axis_of("track", 0.001, 1.0, [0.0, 1000.0])])) fails TooLong {}
+}
+
+test "a `takes` can't carry a move past frame ten million" {
+  axes = [axis_of("track", 1.0, 1.0, [0.0, 1.0, 2.0])]
+  expect plan(shot_of(axes, [(0, 9_999_900)], takes: [(each(1, 2), 101)])) fails TooLong {}
+}
+
+test "a `takes` gives the same rows as the frame that it comes to" {
+  var rng = random.new(each(0..20))
+  drawn = random_shot(edit rng)
+  move = move_with_random_marks(edit rng, drawn)
+  var keys = move.shot.keys, left = keys[0].frame else 0
+  for edit key in keys[1..] {
+    frame = key.frame else continue
+    if rng.chance(0.7) { key = Key { ..key, frame: none, takes: frame - left } }
+    left = frame
+  }
+
+  expect move_for(Shot { ..move.shot, keys }).rows == move.rows
 }
 
 test "a mark on the last key plays the quickest move slowly" {

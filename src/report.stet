@@ -73,7 +73,7 @@ fn busiest(move: SafeMove, stretch: Stretch) -> (Bound, F64)? {
 pub fn refusal(asked: Shot, offer: Shot) -> List<Text> {
   proved require is_offer_for(asked, offer)
 
-  // Every mark that was moved is named with its new frame, so a refusal always names a frame.
+  // Every mark that was moved is named with its new number, so a refusal always names a number.
   claim result.size > 0
   claim every index, key in asked.keys {
     if key.frame is some(frame) and offer.keys[index].frame is some(later) and later != frame {
@@ -81,10 +81,20 @@ pub fn refusal(asked: Shot, offer: Shot) -> List<Text> {
     }
   }
 
+  claim every index, key in asked.keys {
+    if key.takes is some(frames) and offer.keys[index].takes is some(more) and more != frames {
+      result.has(too_short_line(asked.label(index), frames, more))
+    }
+  }
+
   var lines = List<Text>()
   for index, key in asked.keys {
     if key.frame is some(frame) and offer.keys[index].frame is some(later) and later != frame {
       lines.push(too_soon_line(asked.label(index), frame, later))
+    }
+
+    if key.takes is some(frames) and offer.keys[index].takes is some(more) and more != frames {
+      lines.push(too_short_line(asked.label(index), frames, more))
     }
   }
 
@@ -97,4 +107,11 @@ fn too_soon_line(label: Str, frame: Int, later: Int) -> Text {
   claim result.ends_with("frame {later} would work")
 
   "crane: {label} comes too soon at frame {frame}; frame {later} would work"
+}
+
+fn too_short_line(label: Str, frames: Int, more: Int) -> Text {
+  claim result.starts_with("crane: {label} ")
+  claim result.ends_with("; {more} frames would work")
+
+  "crane: {label} comes too soon after {frames} frames; {more} frames would work"
 }

@@ -96,6 +96,15 @@ test "a refusal lists every mark that has to move, and no other" {
   ]
 }
 
+test "a refusal lists a `takes` with the frame that it pushes back" {
+  axes = [axis_of("track", 9.0, 1.0, [0.0, 3.0, 8.0, 30.0])]
+  expect lines_for(shot_of(axes, [(2, 30)], fps: 10, takes: [(1, 20)])) == [
+    "crane: key 2 comes too soon after 20 frames; 25 frames would work",
+    "crane: key 3 comes too soon at frame 30; frame 41 would work",
+    "crane: use all of these frames together",
+  ]
+}
+
 // The rest compares the printed report with the rows, and knows nothing of how either was made.
 
 // What the rows ask of one limit within a stretch, as shares of that limit.

@@ -15,6 +15,24 @@ spec fn is_in_order(shot: Shot, arrivals: [Size]) -> Bool {
     and every arrival in arrivals { arrival <= arrivals[arrivals.size - 1] }
 }
 
+// Returns the frame on which the crane leaves the nearest timed key before `key`.
+spec fn left_before(shot: Shot, arrivals: [Size], key: Int) -> Int {
+  if not (1 <= key <= arrivals.size and key <= shot.keys.size) { return 0 }
+  if shot.is_timed(key - 1) { arrivals[key - 1] } else { left_before(shot, arrivals, key - 1) }
+}
+
+// The crane arrives at the first key, and at each mark, on the frame that the shot says.
+pub spec fn is_on_time(shot: Shot, arrivals: [Size]) -> Bool {
+  arrivals.size == shot.keys.size
+    and arrivals[0] == (shot.keys[0].frame else 0)
+    and every index, key in shot.keys {
+      (if key.frame is some(frame) { arrivals[index] == frame })
+        and if key.takes is some(frames) {
+          arrivals[index] == left_before(shot, arrivals, index) + frames
+        }
+    }
+}
+
 // The crane stands still before the first frame and after the last.
 spec fn position(track: [Position], frame: Int) -> Int {
   if track.size == 0 { 0 } else { track[max(0, min(frame, track.size - 1))] }
@@ -87,14 +105,13 @@ spec fn is_safe_track(shot: Shot, arrivals: [Size], axis: Axis, track: [Position
     and (every key in 0..arrivals.size { approaches(axis, arrivals, track, key) })
     and (every key in 0..arrivals.size { passes(axis, shot.fps.units, arrivals, track, key) })
     and every key in 0..arrivals.size {
-      if shot.keys[key].frame is some(frame) {
-        arrivals[key] == frame and position(track, frame) == axis.keys[key]
-      }
+      if shot.is_timed(key) { position(track, arrivals[key]) == axis.keys[key] }
     }
 }
 
 pub spec fn is_safe_move(shot: Shot, rows: Rows) -> Bool {
   is_in_order(shot, rows.arrivals)
+    and is_on_time(shot, rows.arrivals)
     and rows.tracks.size == shot.axes.size
     and every index, axis in shot.axes {
       is_safe_track(shot, rows.arrivals, axis, rows.tracks[index])
@@ -106,6 +123,7 @@ pub fn approve(take shot: Shot, take rows: Rows) -> SafeMove? {
   claim if result is some(move) { move.shot == old shot and move.rows == old rows }
 
   if not check_order(shot, rows.arrivals) or rows.tracks.size != shot.axes.size { return none }
+  if not check_times(shot, rows.arrivals) { return none }
   for index, axis in shot.axes {
     if not check_track(shot, rows.arrivals, axis, rows.tracks[index]) { return none }
   }
@@ -140,6 +158,22 @@ fn check_order(shot: Shot, arrivals: [Size]) -> Bool {
   arrivals.size == shot.keys.size and arrivals.is_sorted()
 }
 
+fn check_times(shot: Shot, arrivals: [Size]) -> Bool {
+  require arrivals.size == shot.keys.size
+  claim result == is_on_time(shot, arrivals)
+
+  var left = 0
+  for index, key in shot.keys {
+    invariant left == left_before(shot, arrivals, index)
+
+    if key.frame is some(frame) and arrivals[index] != frame { return false }
+    if key.takes is some(frames) and arrivals[index] != left + frames { return false }
+    if shot.is_timed(index) { left = arrivals[index] }
+  }
+
+  arrivals[0] == (shot.keys[0].frame else 0)
+}
+
 fn check_track(shot: Shot, arrivals: [Size], axis: Axis, track: [Position]) -> Bool {
   proved require is_in_order(shot, arrivals), axis.keys.size == shot.keys.size
   claim result == is_safe_track(shot, arrivals, axis, track)
@@ -159,9 +193,7 @@ fn check_track(shot: Shot, arrivals: [Size], axis: Axis, track: [Position]) -> B
 
   for key in 0..arrivals.size {
     if not check_approach(axis, arrivals, track, key) { return false }
-    if shot.keys[key].frame is some(frame) {
-      if arrivals[key] != frame or track[frame] != axis.keys[key] { return false }
-    }
+    if shot.is_timed(key) and track[arrivals[key]] != axis.keys[key] { return false }
   }
 
   check_passes(axis, shot.fps.units, arrivals, track)

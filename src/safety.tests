@@ -88,3 +88,20 @@ test "however fast a motor is, it can't turn back short of a key" {
   expect is_route_approved([0, 13 * way, 0], track, [0, 2, 3], acceleration: 16)
   expect not is_route_approved([0, 14 * way, 0], track, [0, 2, 3], acceleration: 16)
 }
+
+test "a `takes` has to last exactly its frames, from the nearest timed key before it" {
+  axes = [Axis { name: "track", max_speed: 9, max_acceleration: 9, keys: [0, 2, 5, 8, 10] }]
+  rows = Rows { arrivals: [0, 1, 2, 3, 4], tracks: [[0, 2, 5, 8, 10]] }
+  frames = each(1..5)
+  expect (approve(shot_of(axes, fps: 1, takes: [(3, frames)]), rows) is not none) == (frames == 3)
+  marked = shot_of(axes, [(1, 1)], fps: 1, takes: [(3, frames)])
+  expect (approve(marked, rows) is not none) == (frames == 2)
+}
+
+test "a `takes` has to end exactly on its key, and the move has to start on time" {
+  axes = [Axis { name: "track", max_speed: 9, max_acceleration: 9, keys: [0, 5, 10] }]
+  shot = shot_of(axes, fps: 1, takes: [(1, 1)])
+  expect approve(shot, Rows { arrivals: [0, 1, 2], tracks: [[0, 5, 10]] }) is not none
+  expect approve(shot, Rows { arrivals: [0, 1, 2], tracks: [[0, 6, 10]] }) is none
+  expect approve(shot, Rows { arrivals: [1, 2, 3], tracks: [[0, 0, 5, 10]] }) is none
+}

@@ -23,10 +23,16 @@ pub fn crane_axes(track: [F64], pan: [F64], roll: [F64]) -> List<Axis> {
   ]
 }
 
-// Each mark is a key's index and its frame.
-pub fn shot_of(axes: [Axis], marks: [(Int, Frame)] = [], fps: FrameRate = 24) -> Shot {
+// Each pair is a key's index and its number.
+pub fn shot_of(
+  axes: [Axis],
+  marks: [(Int, Frame)] = [],
+  fps: FrameRate = 24,
+  takes: [(Int, Frame)] = [],
+) -> Shot {
   var keys = axes[0].keys.map(_ => Key { name: none, frame: none })
   for (key, frame) in marks { keys[key].frame = frame }
+  for (key, frames) in takes { keys[key].takes = frames }
   Shot { fps, axes, keys }
 }
 

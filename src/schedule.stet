@@ -1,103 +1,137 @@
-// Decides whether the marks can be met, and if not, which later frames can.
+// Decides whether the marks can be met, and if not, which higher numbers can.
 //
-// The speed at one mark limits both how soon and how late the next can be reached. So this carries
-// forward the whole range of energies with which the crane can be on each mark at its frame.
+// A *beat* is a timed key. The speed at one limits both how soon and how late the next can be
+// reached. So this carries forward the whole range of energies with which the crane can be on each.
 import ./course { Course }
 import ./leg { Leg }
 import ./search { nearest, nearest_int }
-import ./shot { Frame, Shot, max_frame }
+import ./shot { Frame, Key, Shot, max_frame }
 import ./timing { frame_after }
 
 // A range of energies.
 pub data Window { low: F64, high: F64 }
 
-pub data Mark { key: Size, frame: Frame, window: Window }
+// What decides the length of the way from the beat before.
+pub type Way = until(frame: Frame) | takes(frames: Frame)
+
+pub data Beat { key: Size, way: Way, arrival: Int = 0, window: Window = at_rest }
 
 type Reach =
-  | on_time(Window)
-  | too_soon(quickest: F64)
-  | too_late  // The crane comes through the mark before too fast to lose that much time.
+  | on_time(Beat)
+  | too_soon(least: F64)  // The mark's number has to be this or more.
+  | too_late  // The crane comes through the beat before too fast to lose that much time.
 
 const at_rest = Window { low: 0.0, high: 0.0 }
 
-// After the start of the move, each is one of the shot's marks, on its own frame or a later one.
-pub spec fn are_no_earlier(shot: Shot, marks: [Mark]) -> Bool {
-  every at in 1..marks.size {
-    marks[at].key < shot.keys.size
-      and shot.keys[marks[at].key].frame is some(asked)
-      and marks[at].frame >= asked
+// After the first, each beat is one of the shot's marks, with its own number or a higher one.
+pub spec fn are_no_earlier(shot: Shot, beats: [Beat]) -> Bool {
+  every at in 1..beats.size {
+    beats[at].key < shot.keys.size and is_no_earlier(shot.keys[beats[at].key], beats[at].way)
   }
 }
 
-// Returns the start of the move, and then the shot's marks, on frames that can all be met. If the
-// shot's own can be, those are returned. Otherwise some are later, and none is earlier.
-pub fn workable_marks(shot: Shot, course: Course) -> List<Mark> {
+spec fn is_no_earlier(key: Key, way: Way) -> Bool {
+  match way {
+    :until(frame) => key.frame is some(asked) and frame >= asked
+    :takes(frames) => key.takes is some(asked) and frames >= asked
+  }
+}
+
+// Returns the shot's beats, with numbers that can all be met. If the shot's own can be, those are
+// returned. Otherwise some are higher, and none is lower.
+pub fn workable_beats(shot: Shot, course: Course) -> List<Beat> {
   claim if succeeds { are_no_earlier(shot, result) }
   claim terminates
 
-  var marks: List<Mark> = [Mark { key: 0, frame: 0, window: at_rest }]
-  for index, key in shot.keys {
-    if key.frame is some(frame) { marks.push(Mark { key: index, frame, window: at_rest }) }
-  }
-
-  var at = 1
-  while at < marks.size {
+  var beats = beats_of(shot), at = 1
+  while at < beats.size {
     // Each pass delays a mark, which can only happen so often, or goes on to the next.
-    invariant are_no_earlier(shot, marks)
-    decreases (marks.sum(mark => max_frame - mark.frame), marks.size - at)
+    invariant are_no_earlier(shot, beats)
+    decreases (beats.sum(beat => max_frame - beat.way.number()), beats.size - at)
 
-    match reach(course, marks[at - 1], marks[at]) {
-      :on_time(window) => {
-        marks[at].window = window
+    match reach(course, beats[at - 1], beats[at]) {
+      :on_time(reached) => {
+        beats[at] = reached
         at += 1
       }
-      :too_soon(quickest) => {
-        marks[at].delay_to(frame_after(F64(marks[at - 1].frame) + quickest.ceil()))
-      }
+      :too_soon(least) => beats[at].delay_to(frame_after(least))
       :too_late => {
-        // The move starts at rest, so the first mark is never too late.
+        // The move starts at rest, so the second beat is never too late.
         at -= 1
-        marks[at].delay_to(frame_to_slow_down(course, marks[at - 1], marks[at], marks[at + 1]))
+        beats[at].delay_to(number_to_slow_down(course, beats[at - 1], beats[at], beats[at + 1]))
       }
     }
   }
 
-  marks
+  beats
 }
 
-// The frame comes from floats. If they went wrong, this stops the search from going in circles.
-fn Mark.delay_to(edit self, frame: Frame) {
-  require frame > @frame
+fn beats_of(shot: Shot) -> List<Beat> {
+  start = shot.keys[0].frame else 0
+  var beats: List<Beat> = [Beat { key: 0, way: :until(start), arrival: start }]
+  for key in 1..shot.keys.size {
+    if shot.keys[key].frame is some(frame) {
+      beats.push(Beat { key, way: :until(frame) })
+    } else if shot.keys[key].takes is some(frames) {
+      beats.push(Beat { key, way: :takes(frames) })
+    }
+  }
 
-  @frame = frame
+  beats
 }
 
-// Returns the first later frame for `mark` that lets the crane pass it slowly enough for `next`.
-// It stops short at a frame that's too late for `mark` itself, since `previous` has to move first.
-fn frame_to_slow_down(course: Course, previous: Mark, mark: Mark, next: Mark) -> Frame {
-  nearest_int(mark.frame + 1, next.frame, frame => {
-    delayed = Mark { ..mark, frame }
-    :on_time(window) = reach(course, previous, delayed) else return true
-    can_last(course.leg(mark.key, next.key), window, F64(next.frame - frame))
+fn Way.number(self) -> Frame {
+  match self {
+    :until(number) | :takes(number) => number
+  }
+}
+
+// The number comes from floats. If they went wrong, this stops the search from going in circles.
+fn Beat.delay_to(edit self, number: Frame) {
+  require number > @way.number()
+
+  @way = if @way is :until(_) { :until(number) } else { :takes(number) }
+}
+
+// Returns the first higher number for `mark` that lets the crane pass it slowly enough for `next`.
+// It stops short at one that's too late for `mark` itself, since `previous` has to move first.
+fn number_to_slow_down(course: Course, previous: Beat, mark: Beat, next: Beat) -> Frame {
+  enough = if (mark.way, next.way) is (:until(_), :until(frame)) { frame } else { max_frame }
+  nearest_int(frame_after(F64(mark.way.number() + 1)), enough, number => {
+    var delayed = mark
+    delayed.delay_to(number)
+    :on_time(reached) = reach(course, previous, delayed) else return true
+    can_last(course.leg(mark.key, next.key), reached.window, F64(frames_between(reached, next)))
   })
+}
+
+fn frames_between(from: Beat, to: Beat) -> Int {
+  match to.way {
+    :until(frame) => frame - from.arrival
+    :takes(frames) => frames
+  }
 }
 
 fn can_last(leg: Leg, entry: Window, frames: F64) -> Bool {
   leg.cells.is_empty() or leg.duration(leg.slowest(entry.low, 0.0)) >= frames
 }
 
-fn reach(course: Course, from: Mark, to: Mark) -> Reach {
+fn reach(course: Course, from: Beat, to: Beat) -> Reach {
   leg = course.leg(from.key, to.key)
-  entry = from.window
-  frames = F64(to.frame - from.frame)
-  fastest = leg.fastest(entry.high, F64.infinity())
-  if leg.duration(fastest) > frames { return :too_soon(leg.duration(fastest)) }
-  if not can_last(leg, entry, frames) { return :too_late }
+  frames = frames_between(from, to)
+  missing = leg.duration(leg.fastest(from.window.high, F64.infinity())).ceil() - F64(frames)
+  if missing > 0.0 { return :too_soon(F64(to.way.number()) + missing) }
+  if not can_last(leg, from.window, F64(frames)) { return :too_late }
 
-  // A lower exit makes the fastest way take longer, and a higher one cuts the slowest way short.
-  most = fastest[leg.cells.size]
+  window = exit_window(leg, from.window, F64(frames))
+  :on_time(Beat { ..to, arrival: from.arrival + frames, window })
+}
+
+// A lower exit makes the fastest way take longer, and a higher one cuts the slowest way short.
+fn exit_window(leg: Leg, entry: Window, frames: F64) -> Window {
+  most = leg.fastest(entry.high, F64.infinity())[leg.cells.size]
   least = min(most, leg.slowest(entry.low, 0.0)[leg.cells.size])
   low = nearest(least, most, exit => leg.duration(leg.fastest(entry.high, exit)) <= frames)
   high = nearest(most, low, exit => leg.duration(leg.slowest(entry.low, exit)) >= frames)
-  :on_time(Window { low, high })
+  Window { low, high }
 }

@@ -2,13 +2,14 @@ import ./samples { axis_of, shot_of }
 import ./timing { TooLong }
 
 // A straight track with limits of 9 m/s and 1 m/s², filmed at 10 frames a second.
-fn marks_for(keys: [F64], marks: [(Int, Frame)]) -> List<Mark> {
-  shot = shot_of([axis_of("track", 9.0, 1.0, keys)], marks, fps: 10)
-  workable_marks(shot, Course(shot)).split_off(1)
+fn marks_for(keys: [F64], marks: [(Int, Frame)], takes: [(Int, Frame)] = []) -> List<Beat> {
+  shot = shot_of([axis_of("track", 9.0, 1.0, keys)], marks, fps: 10, takes: takes)
+  workable_beats(shot, Course(shot)).filter(beat => beat.key > 0 or shot.keys[0].frame is not none)
 }
 
-fn frames_for(keys: [F64], marks: [(Int, Frame)]) -> List<Int> {
-  marks_for(keys, marks).map(mark => Int(mark.frame))
+// Returns each mark's `frame` or `takes`.
+fn frames_for(keys: [F64], marks: [(Int, Frame)], takes: [(Int, Frame)] = []) -> List<Int> {
+  marks_for(keys, marks, takes).map(mark => Int(mark.way.number()))
 }
 
 test "a mark that comes too soon moves to the earliest frame" {
@@ -53,4 +54,21 @@ test "the crane can wait at the start, and at a repeated key" {
 
 test "no frame is offered beyond the last that a shot may have" {
   expect frames_for([0.0, 3.0], [(0, 9_999_990), (1, 5)]) fails TooLong {}
+}
+
+test "a `takes` counts from the timed key before it, and is raised to the least that works" {
+  expect frames_for([0.0, 1.0, 3.0], [(0, 500)], takes: [(2, each(0, 34, 35))]) == [500, 35]
+  expect frames_for([0.0, 3.0, 8.0, 30.0], [(1, 100)], takes: [(2, 1)]) == [100, 16]
+}
+
+test "raising a `takes` moves a later frame only if that's left too little time" {
+  keys = [0.0, 3.0, 8.0, 30.0]
+  expect frames_for(keys, [(2, 30)], takes: [(1, 1)]) == [25, 41]
+  expect frames_for(keys, [(2, 50)], takes: [(1, 1)]) == [25, 50]
+}
+
+test "a mark comes too soon if the crane couldn't then slow down for a `takes`" {
+  keys = [0.0, 3.0, 3.1, 20.0]
+  expect frames_for(keys, [(1, 25)], takes: [(2, 500)]) == [31, 500]
+  expect frames_for(keys, [], takes: [(1, 25), (2, 500)]) == [31, 500]
 }

@@ -25,13 +25,18 @@ pub data Axis {
   keys: List<Position>,
 }
 
-// A key that has a frame is a mark.
-pub data Key { name: Text?, frame: Frame? }
+// A key that has `frame` or `takes` is a mark.
+pub data Key {
+  name: Text?,
+  frame: Frame?,
+  takes: Frame? = none,  // frames since the crane left the last timed key
+}
 
 pub data Shot { fps: FrameRate, axes: List<Axis>, keys: List<Key> }
   where axes.size >= 1, keys.size >= 1, every axis in axes { axis.keys.size == keys.size }
 
-// The same keys are marks in both, and none is earlier in `later`. Nothing else differs.
+// The same keys are marks in both, and no `frame` or `takes` is lower in `later`. Nothing else
+// differs.
 pub spec fn only_delays_marks(asked: Shot, later: Shot) -> Bool {
   later.fps == asked.fps
     and later.axes == asked.axes
@@ -41,17 +46,19 @@ pub spec fn only_delays_marks(asked: Shot, later: Shot) -> Bool {
 
 pub spec fn is_same_or_later(asked: Key, later: Key) -> Bool {
   later.name == asked.name
-    and if asked.frame is some(frame) {
-      later.frame is some(offered) and offered >= frame
-    } else {
-      later.frame is none
-    }
+    and is_no_lower(asked.frame, later.frame)
+    and is_no_lower(asked.takes, later.takes)
 }
 
-// An offer keeps every mark, adds none, moves none earlier, and moves at least one.
+spec fn is_no_lower(asked: Frame?, later: Frame?) -> Bool {
+  if asked is some(number) { later is some(offered) and offered >= number } else { later is none }
+}
+
+// An offer keeps every mark, adds none, lowers no number, and raises at least one.
 pub spec fn is_offer_for(asked: Shot, offer: Shot) -> Bool {
   only_delays_marks(asked, offer) and any index, key in asked.keys {
-    key.frame is some(frame) and offer.keys[index].frame is some(offered) and offered > frame
+    (key.frame is some(frame) and offer.keys[index].frame is some(later) and later > frame)
+      or (key.takes is some(frames) and offer.keys[index].takes is some(more) and more > frames)
   }
 }
 
@@ -80,6 +87,12 @@ pub fn Shot.really_moving_axes(self) -> List<Axis> {
 pub fn key_label(index: Int, name: Text?) -> Text {
   if name is some(given) { "key {index + 1} \"{given}\"" } else { "key {index + 1}" }
 }
+
+pub fn Shot.is_timed(self, key: Int) -> Bool {
+  key == 0 or @keys[key].frame is not none or @keys[key].takes is not none
+}
+
+pub fn Shot.has_only_frames(self) -> Bool { @keys.all(key => key.takes is none) }
 
 pub fn Shot.label(self, key: Int) -> Text { key_label(key, @keys[key].name) }
 

@@ -11,7 +11,7 @@ type Name = Text where is_name(it), "must be printable and not blank"
 type Number = json.RawJson where decimal.split(it.text()) is not none, "must be a number"
 
 data AxisEntry { name: Name, max_speed: Number, max_acceleration: Number }
-data KeyEntry { name: Name?, at: Map<Text, Number>, frame: Frame? }
+data KeyEntry { name: Name?, at: Map<Text, Number>, frame: Frame?, takes: Frame? }
 data ShotFile { fps: FrameRate, axes: List<AxisEntry>, keys: List<KeyEntry> }
 
 ShotFile is Json
@@ -37,7 +37,9 @@ spec fn is_shot_of(read: Shot, file: ShotFile) -> Bool {
     and read.keys.size == file.keys.size
     and (every index, entry in file.axes { is_axis_of(read.axes[index], entry, file.keys) })
     and every index, entry in file.keys {
-      read.keys[index].name == entry.name and read.keys[index].frame == entry.frame
+      read.keys[index].name == entry.name
+        and read.keys[index].frame == entry.frame
+        and read.keys[index].takes == entry.takes
     }
 }
 
@@ -58,11 +60,12 @@ pub fn parse(source: [u8]) -> Shot {
   }
 
   check_axis_names(file)
+  check_takes(file.keys)
 
   Shot {
     fps: file.fps,
     axes: file.axes.map(entry => read_axis(entry, file.keys)),
-    keys: file.keys.map(entry => Key { name: entry.name, frame: entry.frame }),
+    keys: file.keys.map(entry => Key { name: entry.name, frame: entry.frame, takes: entry.takes }),
   }
 }
 
@@ -85,6 +88,20 @@ fn check_axis_names(file: ShotFile) {
       if not names.has(name) {
         fail InvalidShot { message: "{key_label(index, key.name)}: no axis is named \"{name}\"" }
       }
+    }
+  }
+}
+
+fn check_takes(keys: [KeyEntry]) {
+  for index, key in keys {
+    if key.takes is none { continue }
+    label = key_label(index, key.name)
+    if index == 0 {
+      fail InvalidShot { message: "{label}: the first key can't have \"takes\"" }
+    }
+
+    if key.frame is not none {
+      fail InvalidShot { message: "{label}: a key can't have both \"frame\" and \"takes\"" }
     }
   }
 }

@@ -89,3 +89,12 @@ test "a shot needs an axis and a key" {
     message: "a shot needs at least one key",
   }
 }
+
+test "`takes` is a whole number of frames, on a key that isn't the first and has no frame" {
+  expect parse(sample.replace(`"frame"`, `"takes"`)).keys[1].takes == 96
+  expect refusal(`"frame": 96`, `"takes": ` + each("-1", "1.5", "10000001"))
+    .contains("keys[1].takes")
+  expect refusal("96", `96, "takes": 96`)
+    == `key 2 "door": a key can't have both "frame" and "takes"`
+  expect refusal("-10.5}", `-10.5}, "takes": 0`) == `key 1: the first key can't have "takes"`
+}

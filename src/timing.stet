@@ -55,6 +55,10 @@ pub fn exactly(
   Timing { from_key, to_key, frames, profile, times }
 }
 
+pub fn waiting(key: Size, frames: Frame) -> Timing {
+  Timing { from_key: key, to_key: key, frames, profile: [0.0], times: [0.0] }
+}
+
 // Returns the cell that the crane is in at `time`, counted from the leg's first.
 pub fn Timing.cell_at(self, time: F64) -> Int {
   require 0.0 <= time < @times[@times.size - 1]
