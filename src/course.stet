@@ -1,4 +1,5 @@
-// The whole path, cut into cells, with the fastest way along it. Marks play no part here.
+// The whole path, cut into cells, with the fastest way along it. It stops at each held key, but
+// marks play no part here.
 import ./cells { Cap, Cell, Motor }
 import ./leg { Leg, fastest_under }
 import ./path { Segment }
@@ -51,23 +52,24 @@ fn motor_of(axis: Axis, fps: F64) -> Motor {
 pub fn Course.new(shot: Shot) -> Course {
   motors = shot.axes.map(axis => motor_of(axis, shot.frames_per_second()))
   segments = path.fit(shot)
-  var course = assemble(segments, segments.map(segment => cells.cut(segment, motors)))
-  for _ in 0..refinements { course = refined(course, motors) }
+  var course = assemble(shot, segments, segments.map(segment => cells.cut(segment, motors)))
+  for _ in 0..refinements { course = refined(shot, course, motors) }
   course
 }
 
-fn refined(course: Course, motors: [Motor]) -> Course {
-  assemble(course.segments, List.filled_by(course.segments.size, key => {
+fn refined(shot: Shot, course: Course, motors: [Motor]) -> Course {
+  assemble(shot, course.segments, List.filled_by(course.segments.size, key => {
     leg = course.leg(key, key + 1)
     cells.refine(leg.cells, leg.ceiling, course.segments[key], motors)
   }))
 }
 
-fn assemble(segments: [Segment], take cells_by_segment: List<List<Cell>>) -> Course {
+fn assemble(shot: Shot, segments: [Segment], take cells_by_segment: List<List<Cell>>) -> Course {
   stop = Cap { energy: 0.0, bound: none }
   var all_cells = List<Cell>(), key_boundaries: List<Size> = [0], caps: List<Cap> = [stop]
   for key, segment_cells in take cells_by_segment {
-    if key > 0 and path.stops_between(segments[key - 1], segments[key]) {
+    is_held = shot.keys[key].hold is not none
+    if is_held or (key > 0 and path.stops_between(segments[key - 1], segments[key])) {
       caps[all_cells.size] = stop
     }
 

@@ -16,7 +16,7 @@ pub fn find(move: SafeMove) -> List<Cue> {
       while arrives > left and is_on_key(move, index, arrives - 1) { arrives -= 1 }
     }
 
-    left = arrives
+    left = arrives + move.shot.keys[index].frames_held()
     found.push(Cue { arrives, leaves: left })
   }
 

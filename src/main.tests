@@ -4,7 +4,7 @@ import random
 import server/scenarios { CommandResult, check_all_or_nothing, run_command }
 import server/scenarios { read_file, write_file }
 import ./samples { axis_of, crane_axes, random_shot, shot_of, ticks, with_random_marks }
-import ./shot { Units }
+import ./shot { Frame, Units }
 
 const slide = `
   {"fps": 1,
@@ -122,8 +122,13 @@ fn json_of(asked: Shot) -> Text {
 
   keys = List.filled_by(asked.keys.size, key => {
     at = asked.axes.map(axis => "\"{axis.name}\": {Units.units(axis.keys[key])}").join(", ")
-    mark = if asked.keys[key].frame is some(frame) { ", \"frame\": {frame}" } else { "" }
-    "\{\"at\": \{{at}}{mark}}"
+    given = asked.keys[key]
+    var fields = ""
+    if given.name is some(name) { fields.add(", \"name\": \"{name}\"") }
+    if given.frame is some(frame) { fields.add(", \"frame\": {frame}") }
+    if given.takes is some(frames) { fields.add(", \"takes\": {frames}") }
+    if given.hold is some(frames) { fields.add(", \"hold\": {frames}") }
+    "\{\"at\": \{{at}}{fields}}"
   })
 
   "\{\"fps\": {asked.fps}, \"axes\": [{axes.join(", ")}], \"keys\": [{keys.join(", ")}]}"
@@ -242,6 +247,87 @@ test "a nearly still roll is exactly on each of its marks" with scenarios {
       1,1.000000000,10.000000000,0.000002000
       2,2.000000000,15.000000000,-0.000001000
       3,3.000000000,30.000000000,0.000000000
+
+      `
+  })
+}
+
+// Returns a shot on an ordinary track, whose second key is the door and whose third is the balcony.
+fn door_shot(
+  keys: [F64],
+  marks: [(Int, Frame)] = [],
+  takes: [(Int, Frame)] = [],
+  holds: [(Int, Frame)] = [],
+) -> Shot {
+  var shot = shot_of([axis_of("track", 1.5, 1.0, keys)], marks, takes: takes, holds: holds)
+  shot.keys[1].name = "door"
+  shot.keys[2].name = "balcony"
+  shot
+}
+
+fn expect_cues(asked: Shot, lines: Str, last_frame: Int) {
+  ran = run_command("- --cues", input: json_of(asked))
+  expect ran.exit_code == 0 and ran.stdout == "key,name,arrives,leaves\n{lines}"
+  expect ran.stderr.contains("ends on frame {last_frame},")
+  expect run_command("- --cues --out cued.csv", input: json_of(asked)) == ran
+  expect read_file("cued.csv") == run_command("-", input: json_of(asked)).stdout
+}
+
+test "with no frame to meet, each hold begins as soon as it can" with scenarios {
+  var asked = door_shot([0.0, 0.3, 1.1, 3.5], holds: [(0, 12), (2, 24), (3, 6)])
+  asked.keys[1].name = "post, left"
+  asked.keys[2].name = "door"
+  asked.keys[3].name = none
+  with_tool(() => {
+    expect_cues(asked, "1,,0,12\n2,\"post, left\",31,31\n3,door,63,87\n4,,162,168\n", 168)
+  })
+}
+
+test "a hold stops the crane on the path that it would take without one" with scenarios {
+  axes = crane_axes([0.0, 2.4, 3.5], [0.0, 0.0, 60.0], [0.0; 3])
+  var asked = shot_of(axes[..2], holds: [(1, 24)])
+  asked.keys[1].name = "door"
+  with_tool(() => expect_cues(asked, "1,,0,0\n2,door,75,99\n3,,162,162\n", 162))
+}
+
+test "a `takes` counts from when the crane leaves the timed key before it" with scenarios {
+  asked = door_shot([0.0, 1.1, 3.5, 4.6], takes: [(2, 96), (3, 60)], holds: [(1, 24), (3, 12)])
+  with_tool(() => {
+    expect_cues(asked, "1,,0,0\n2,door,51,75\n3,balcony,171,171\n4,,231,243\n", 243)
+    expect run_command("-", input: json_of(asked)).stderr.contains(`the hold at key 2 "door"`)
+  })
+}
+
+test "a mark after a hold is refused with the least number that works" with scenarios {
+  keys = [0.0, 1.1, 3.5]
+  (asked, line) = each(
+    (door_shot(keys, [(2, 149)], holds: [(1, 24)]), "at frame 149; frame 150"),
+    (door_shot(keys, takes: [(2, 40)], holds: [(1, 24)]), "after 40 frames; 75 frames"),
+  )
+  with_tool(() => {
+    expect run_command(each("-", "- --cues"), input: json_of(asked)) == CommandResult {
+      exit_code: 1,
+      stderr: "crane: key 3 \"balcony\" comes too soon {line} would work\n",
+    }
+  })
+}
+
+test "every row of a hold is exactly on its key" with scenarios {
+  axes = [axis_of("track", 10.0, 100.0, [0.0, 1.0, 3.0])]
+  asked = shot_of(axes, [(0, 1)], fps: 1, takes: [(1, 1), (2, 1)], holds: [(0, 1), (1, 2), (2, 1)])
+  with_tool(() => {
+    ran = run_command("-", input: json_of(asked))
+    expect ran.exit_code == 0 and ran.stderr.contains("ends on frame 7,")
+    expect ran.stdout == `
+      frame,track
+      0,0.000000000
+      1,0.000000000
+      2,0.000000000
+      3,1.000000000
+      4,1.000000000
+      5,1.000000000
+      6,3.000000000
+      7,3.000000000
 
       `
   })

@@ -20,15 +20,33 @@ pub fn timings(course: Course, beats: [Beat]) -> List<Timing> {
   // This goes backward, because every energy in a beat's window can be reached from the one before.
   for at in reverse 1..beats.size {
     (from, to) = (beats[at - 1], beats[at])
-    leg = course.leg(from.key, to.key)
-    frames = to.arrival - from.arrival
-    profile = stretch(leg, F64(frames), from.window, natural_energy(course, beats, at - 1), exit)
-    exit = profile[0]
-    found.push(timing.exactly(leg, from.key, to.key, profile, frames))
+    found.push(timing.holding(to.key, to.hold))
+    way = time_way(course, from, to, natural_energy(course, beats, at - 1), exit)
+    exit = way.profile[0]
+    found.push(way)
   }
 
+  found.push(timing.holding(0, beats[0].hold))
   found.push(timing.waiting(0, beats[0].arrival))
   found.reversed()
+}
+
+// The way ends with `exit`, and starts with as near to `wanted` as it can.
+fn time_way(course: Course, from: Beat, to: Beat, wanted: F64, exit: F64) -> Timing {
+  leg = course.leg(from.key, to.key)
+  frames = to.arrival - from.departure()
+  if to.way is :quickest {
+    entry =
+      nearest(wanted, from.window.high, entry => is_quick_enough(leg, entry, 0.0, F64(frames)))
+    return timing.flat_out_within(leg, from.key, to.key, entry, frames)
+  }
+
+  profile = stretch(leg, F64(frames), from.window, wanted, exit)
+  timing.exactly(leg, from.key, to.key, profile, frames)
+}
+
+fn is_quick_enough(leg: Leg, entry: F64, exit: F64, frames: F64) -> Bool {
+  leg.duration(leg.fastest(entry, exit)) <= frames
 }
 
 // Returns how many times longer than in the quickest move the leg up to a beat takes.
@@ -36,7 +54,7 @@ fn slowdown(course: Course, beats: [Beat], at: Int) -> F64 {
   if at == 0 or at == beats.size { return 1.0 }
   leg = course.leg(beats[at - 1].key, beats[at].key)
   if leg.cells.is_empty() { return 1.0 }
-  F64(beats[at].arrival - beats[at - 1].arrival) / leg.duration(leg.ceiling)
+  F64(beats[at].arrival - beats[at - 1].departure()) / leg.duration(leg.ceiling)
 }
 
 // Returns the energy in a beat's window that's nearest to a pace between those on its two sides.
@@ -64,11 +82,8 @@ fn stretch(leg: Leg, frames: F64, entries: Window, wanted: F64, exit: F64) -> Li
 fn choose_entry(leg: Leg, frames: F64, entries: Window, wanted: F64, exit: F64) -> F64 {
   most = leg.fastest(entries.high, exit)[0]
   least = min(most, leg.slowest(entries.low, exit)[0])
-  quick_enough = nearest(
-    wanted.clamp(least, most),
-    most,
-    entry => leg.duration(leg.fastest(entry, exit)) <= frames,
-  )
+  quick_enough =
+    nearest(wanted.clamp(least, most), most, entry => is_quick_enough(leg, entry, exit, frames))
   nearest(
     quick_enough,
     min(entries.low, most),

@@ -29,6 +29,7 @@ pub fn plan(shot: Shot) -> Outcome {
     match beat.way {
       :until(frame) => keys[beat.key].frame = frame
       :takes(frames) => keys[beat.key].takes = frames
+      :quickest => {}
     }
   }
 

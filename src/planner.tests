@@ -2,8 +2,10 @@ import random
 import ./cells { Bound }
 import ./path { Cubic }
 import ./search { nearest }
-import ./samples { axis_of, coarse_shot, near_miss_shot, noisy_shot, random_shot, shot_of }
-import ./samples { ticks, with_random_marks }
+import ./samples {
+  any_kind_of_shot, axis_of, coarse_shot, near_miss_shot, noisy_shot, random_shot, shot_of,
+}
+import ./samples { ticks, with_random_beats, with_random_marks }
 import ./shot { Axis, Frame, Key }
 import ./timing { TooLong }
 
@@ -59,9 +61,10 @@ test "a move of more than ten million frames is refused" {
   expect plan(shot_of([axis_of("track", 0.001, 1.0, [0.0, 1000.0])])) fails TooLong {}
 }
 
-test "a `takes` can't carry a move past frame ten million" {
+test "neither a `takes` nor a hold can carry a move past frame ten million" {
   axes = [axis_of("track", 1.0, 1.0, [0.0, 1.0, 2.0])]
   expect plan(shot_of(axes, [(0, 9_999_900)], takes: [(each(1, 2), 101)])) fails TooLong {}
+  expect plan(shot_of(axes, holds: [(each(0, 1, 2), 9_999_950)])) fails TooLong {}
 }
 
 test "a `takes` gives the same rows as the frame that it comes to" {
@@ -133,6 +136,13 @@ test "nearly still axes pass their keys safely, with marks or without" (seed: u3
   check_marks(with_random_marks(edit rng, shot))
 }
 
+test "any holds and `takes` are met, or refused with numbers that are then accepted" (seed: u32) {
+  set_time_limit(120s)
+  var rng = random.new(seed)
+  shot = any_kind_of_shot(edit rng)
+  check_marks(with_random_beats(edit rng, shot))
+}
+
 test "a lone mark is offered the frame on which the quickest move passes it, and no earlier one works" {
   var rng = random.new(each(0..20))
   shot = random_shot(edit rng)
@@ -199,6 +209,14 @@ test "whatever the marks and the limits, each row is one point on the path throu
   var rng = random.new(each(0..30))
   drawn = if rng.chance(0.5) { near_miss_shot(edit rng) } else { random_shot(edit rng) }
   check_on_path(move_with_random_marks(edit rng, drawn), drawn.axes)
+}
+
+test "holds and `takes` never change the path" {
+  var rng = random.new(each(0..30))
+  drawn = if rng.chance(0.5) { near_miss_shot(edit rng) } else { random_shot(edit rng) }
+  match plan(with_random_beats(edit rng, drawn)) {
+    :ready(move, _) | :too_soon(move) => check_on_path(move, drawn.axes)
+  }
 }
 
 test "the axes that really move follow the path that they would without the nearly still ones" {

@@ -24,6 +24,7 @@ pub fn summary(move: SafeMove, all_stretches: [Stretch]) -> Text {
 fn describe(move: SafeMove, stretch: Stretch) -> Text {
   match stretch.cause {
     :motor(bound) => limit_name(move.shot, bound)
+    :hold(key) => "the hold at {move.shot.label(key)}"
     :mark(key) => {
       detail = if busiest(move, stretch) is some((bound, load)) {
         "{limit_name(move.shot, bound)} peaks at {(100.0 * load).to_fixed(0)}%"

@@ -31,6 +31,19 @@ test "a stretch that waits for a mark says so" {
   ]
 }
 
+test "a hold of a frame or more has its own line, and the motors are named on the way to it" {
+  axes = [axis_of("track", 9.0, 1.0, [0.0, 3.0, 6.0, 9.0])]
+  expect lines_for(shot_of(axes, [(0, 5)], fps: 10, holds: [(0, 1), (1, 0), (2, 20), (3, 4)]))[2..]
+    == [
+      "0-5      the mark at key 1 (holding still)",
+      "5-6      the hold at key 1",
+      "6-76     track acceleration",
+      "76-96    the hold at key 3",
+      "96-131   track acceleration",
+      "131-135  the hold at key 4",
+    ]
+}
+
 test "a wait is put down to the mark, and the run-up after it to the motor" {
   // It creeps part of the way, so its run-up is a little under √6 = 2.45 s.
   axes = [axis_of("track", 9.0, 1.0, [0.0, 3.0, 8.0, 30.0])]

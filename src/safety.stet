@@ -8,17 +8,23 @@ pub data Rows { arrivals: List<Size>, tracks: List<List<Position>> }
 pub type SafeMove { pub readonly shot: Shot, pub readonly rows: Rows }
   claim is_safe_move(@shot, @rows)
 
-// The move runs from frame 0 to the arrival at the last key, and reaches the keys in order.
+// The crane reaches the keys in order, and none before it has left the one before.
 spec fn is_in_order(shot: Shot, arrivals: [Size]) -> Bool {
   arrivals.size == shot.keys.size
-    and (every key in 1..arrivals.size { arrivals[key - 1] <= arrivals[key] })
+    and (every key in 1..arrivals.size {
+      arrivals[key - 1] + shot.keys[key - 1].frames_held() <= arrivals[key]
+    })
     and every arrival in arrivals { arrival <= arrivals[arrivals.size - 1] }
 }
 
 // Returns the frame on which the crane leaves the nearest timed key before `key`.
 spec fn left_before(shot: Shot, arrivals: [Size], key: Int) -> Int {
   if not (1 <= key <= arrivals.size and key <= shot.keys.size) { return 0 }
-  if shot.is_timed(key - 1) { arrivals[key - 1] } else { left_before(shot, arrivals, key - 1) }
+  if shot.is_timed(key - 1) {
+    arrivals[key - 1] + shot.keys[key - 1].frames_held()
+  } else {
+    left_before(shot, arrivals, key - 1)
+  }
 }
 
 // The crane arrives at the first key, and at each mark, on the frame that the shot says.
@@ -95,17 +101,34 @@ spec fn passes(axis: Axis, rate: Int, arrivals: [Size], track: [Position], key: 
   }
 }
 
+// Every row of a hold is on its key. The steps into it and out of it are at most half of a frame's
+// acceleration, as they are for a motor that's at rest on those frames.
+spec fn holds(axis: Axis, rate: Int, track: [Position], key: Int, from: Int, to: Int) -> Bool {
+  opaque
+  0 <= key < axis.keys.size and {
+    goal = axis.keys[key]
+    step = max((position(track, from - 1) - goal).abs(), (position(track, to + 1) - goal).abs())
+    2 * step * rate * rate <= axis.max_acceleration * 1_000_000
+      and every frame in from..to + 1 { position(track, frame) == goal }
+  }
+}
+
 spec fn is_safe_track(shot: Shot, arrivals: [Size], axis: Axis, track: [Position]) -> Bool {
   is_in_order(shot, arrivals)
     and axis.keys.size == shot.keys.size
-    and track.size == arrivals[arrivals.size - 1] + 1
+    and track.size == arrivals[arrivals.size - 1] + shot.keys[arrivals.size - 1].frames_held() + 1
     and track[0] == axis.keys[0]
     and track[track.size - 1] == axis.keys[axis.keys.size - 1]
     and (every frame in 0..track.size { is_within_limits_at(axis, shot.fps.units, track, frame) })
     and (every key in 0..arrivals.size { approaches(axis, arrivals, track, key) })
     and (every key in 0..arrivals.size { passes(axis, shot.fps.units, arrivals, track, key) })
-    and every key in 0..arrivals.size {
+    and (every key in 0..arrivals.size {
       if shot.is_timed(key) { position(track, arrivals[key]) == axis.keys[key] }
+    })
+    and every key in 0..arrivals.size {
+      if shot.keys[key].hold is some(frames) {
+        holds(axis, shot.fps.units, track, key, arrivals[key], arrivals[key] + frames)
+      }
     }
 }
 
@@ -150,12 +173,17 @@ pub proof fn no_key_is_skipped(move: SafeMove, index: Size, key: Size) {
       <= axis.max_speed * 1000
 }
 
-pub fn SafeMove.last_frame(self) -> Size { @rows.arrivals[@rows.arrivals.size - 1] }
+pub fn SafeMove.last_frame(self) -> Size { @rows.tracks[0].size - 1 }
 
 fn check_order(shot: Shot, arrivals: [Size]) -> Bool {
   claim result == is_in_order(shot, arrivals)
 
-  arrivals.size == shot.keys.size and arrivals.is_sorted()
+  if arrivals.size != shot.keys.size or not arrivals.is_sorted() { return false }
+  for key in 1..arrivals.size {
+    if arrivals[key - 1] + shot.keys[key - 1].frames_held() > arrivals[key] { return false }
+  }
+
+  true
 }
 
 fn check_times(shot: Shot, arrivals: [Size]) -> Bool {
@@ -168,7 +196,7 @@ fn check_times(shot: Shot, arrivals: [Size]) -> Bool {
 
     if key.frame is some(frame) and arrivals[index] != frame { return false }
     if key.takes is some(frames) and arrivals[index] != left + frames { return false }
-    if shot.is_timed(index) { left = arrivals[index] }
+    if shot.is_timed(index) { left = arrivals[index] + key.frames_held() }
   }
 
   arrivals[0] == (shot.keys[0].frame else 0)
@@ -179,7 +207,7 @@ fn check_track(shot: Shot, arrivals: [Size], axis: Axis, track: [Position]) -> B
   claim result == is_safe_track(shot, arrivals, axis, track)
 
   last_key = arrivals.size - 1
-  if track.size - 1 != arrivals[last_key] { return false }
+  if track.size - 1 != arrivals[last_key] + shot.keys[last_key].frames_held() { return false }
   if track[0] != axis.keys[0] or track[track.size - 1] != axis.keys[last_key] { return false }
 
   for frame in 0..track.size {
@@ -194,6 +222,17 @@ fn check_track(shot: Shot, arrivals: [Size], axis: Axis, track: [Position]) -> B
   for key in 0..arrivals.size {
     if not check_approach(axis, arrivals, track, key) { return false }
     if shot.is_timed(key) and track[arrivals[key]] != axis.keys[key] { return false }
+    if shot.keys[key].hold is some(frames)
+        and not check_hold(
+          axis,
+          shot.fps.units,
+          track,
+          key,
+          arrivals[key],
+          arrivals[key] + frames,
+        ) {
+      return false
+    }
   }
 
   check_passes(axis, shot.fps.units, arrivals, track)
@@ -221,6 +260,20 @@ fn check_approach(axis: Axis, arrivals: [Size], track: [Position], key: Int) -> 
   }
 
   true
+}
+
+fn check_hold(axis: Axis, rate: Int, track: [Position], key: Int, from: Int, to: Int) -> Bool {
+  require 0 < rate <= 1_000_000_000, 0 <= key < axis.keys.size, 0 <= from <= to < track.size
+  claim result == holds(axis, rate, track, key, from, to)
+
+  goal = axis.keys[key]
+  for frame in from..to + 1 {
+    if track[frame] != goal { return false }
+  }
+
+  (before, after) = (track[max(from - 1, 0)], track[min(to + 1, track.size - 1)])
+  step = max((before - goal).abs(), (after - goal).abs())
+  2 * i128(step) * rate * rate <= i128(axis.max_acceleration) * 1_000_000
 }
 
 fn check_passes(axis: Axis, rate: Int, arrivals: [Size], track: [Position]) -> Bool {

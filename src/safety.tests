@@ -105,3 +105,29 @@ test "a `takes` has to end exactly on its key, and the move has to start on time
   expect approve(shot, Rows { arrivals: [0, 1, 2], tracks: [[0, 6, 10]] }) is none
   expect approve(shot, Rows { arrivals: [1, 2, 3], tracks: [[0, 0, 5, 10]] }) is none
 }
+
+// The middle key is held, and the axis may change its step by 4 ticks.
+fn is_hold_approved(track: [Position], arrivals: [Size], frames: Int) -> Bool {
+  axes = [Axis { name: "track", max_speed: 9, max_acceleration: 4, keys: [0, 5, 10] }]
+  shot = shot_of(axes, fps: 1, holds: [(1, frames)])
+  approve(shot, Rows { arrivals, tracks: [copy track] }) is not none
+}
+
+test "every row of a hold has to be on its key" {
+  track: List<Position> = [0, 3, 5, 5, 5, 7, 10]
+  expect is_hold_approved(track, [0, 2, 6], 2)
+  expect not is_hold_approved(track, [0, 2, 6], each(3, 4, 5, 99))
+  expect not is_hold_approved(track, [0, 3, 6], 2)
+}
+
+test "the crane has to be at rest on a held key, even for no frames" {
+  expect is_hold_approved([0, 3, 5, 7, 10], [0, 2, 4], 0)
+  expect not is_hold_approved([0, 2, 5, 7, 10], [0, 2, 4], 0)
+  expect not is_hold_approved([0, 3, 5, 8, 10], [0, 2, 4], 0)
+}
+
+test "a hold on the last key needs exactly its rows" {
+  axes = [Axis { name: "track", max_speed: 9, max_acceleration: 4, keys: [0, 2] }]
+  (rows, frames) = (Rows { arrivals: [0, 1], tracks: [[0, 2, 2, 2]] }, each(0..5))
+  expect (approve(shot_of(axes, fps: 1, holds: [(1, frames)]), rows) is not none) == (frames == 2)
+}

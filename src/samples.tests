@@ -29,10 +29,12 @@ pub fn shot_of(
   marks: [(Int, Frame)] = [],
   fps: FrameRate = 24,
   takes: [(Int, Frame)] = [],
+  holds: [(Int, Frame)] = [],
 ) -> Shot {
   var keys = axes[0].keys.map(_ => Key { name: none, frame: none })
   for (key, frame) in marks { keys[key].frame = frame }
   for (key, frames) in takes { keys[key].takes = frames }
+  for (key, frames) in holds { keys[key].hold = frames }
   Shot { fps, axes, keys }
 }
 
@@ -118,6 +120,15 @@ pub fn noisy_shot(edit rng: random.Rng) -> Shot {
   Shot { ..shot, axes }
 }
 
+pub fn any_kind_of_shot(edit rng: random.Rng) -> Shot {
+  match rng.below(5) {
+    0 => coarse_shot(edit rng)
+    1 => near_miss_shot(edit rng)
+    2 => noisy_shot(edit rng)
+    else => random_shot(edit rng)
+  }
+}
+
 // Marks some keys at about the frames of the quickest move, so that many are only just possible.
 pub fn with_random_marks(edit rng: random.Rng, shot: Shot) -> Shot {
   :ready(quickest, _) = planner.plan(shot) else panic("it has no marks yet")
@@ -130,6 +141,40 @@ pub fn with_random_marks(edit rng: random.Rng, shot: Shot) -> Shot {
 
     if rng.chance(0.6) {
       key.frame = max(0, arrivals[index] + delay + rng.between(-2, 2))
+    }
+  }
+
+  Shot { ..shot, keys }
+}
+
+// Holds some keys, and gives some a frame or a length. Many of those are only just possible.
+pub fn with_random_beats(edit rng: random.Rng, shot: Shot) -> Shot {
+  var keys = shot.keys
+  for edit key in keys {
+    if rng.chance(0.35) {
+      key.hold = if rng.chance(0.3) { 0 } else { rng.below(40) }
+    }
+  }
+
+  :ready(quickest, _) = planner.plan(Shot { ..shot, keys }) else panic("it has no marks yet")
+  arrivals = quickest.rows.arrivals
+  var delay = 0, left = 0
+  for index, edit key in keys {
+    extra = if rng.chance(0.3) {
+      rng.below(if rng.chance(0.5) { 10 } else { 300 })
+    } else {
+      0
+    }
+
+    delay += extra
+    if rng.chance(0.3) {
+      key.frame = max(0, arrivals[index] + delay + rng.between(-2, 4))
+    } else if index > 0 and rng.chance(0.4) {
+      key.takes = max(0, arrivals[index] - left + extra + rng.between(-2, 4))
+    }
+
+    if (key.frame else key.takes else key.hold) is not none {
+      left = arrivals[index] + key.frames_held()
     }
   }
 

@@ -6,24 +6,29 @@ import ./course { Course }
 import ./leg { Leg }
 import ./search { nearest, nearest_int }
 import ./shot { Frame, Key, Shot, max_frame }
-import ./timing { frame_after }
+import ./timing { as_frame, frame_after }
 
 // A range of energies.
 pub data Window { low: F64, high: F64 }
 
 // What decides the length of the way from the beat before.
-pub type Way = until(frame: Frame) | takes(frames: Frame)
+pub type Way =
+  | until(frame: Frame)
+  | takes(frames: Frame)
+  | quickest  // It ends at a held key that isn't a mark.
 
-pub data Beat { key: Size, way: Way, arrival: Int = 0, window: Window = at_rest }
+pub data Beat { key: Size, way: Way, hold: Frame, arrival: Int = 0, window: Window = at_rest }
+
+pub fn Beat.departure(self) -> Int { @arrival + @hold }
 
 type Reach =
   | on_time(Beat)
-  | too_soon(least: F64)  // The mark's number has to be this or more.
+  | too_soon(least: Int)  // The mark's number has to be this or more.
   | too_late  // The crane comes through the beat before too fast to lose that much time.
 
 const at_rest = Window { low: 0.0, high: 0.0 }
 
-// After the first, each beat is one of the shot's marks, with its own number or a higher one.
+// After the first, each beat that's a mark has the shot's own number or a higher one.
 pub spec fn are_no_earlier(shot: Shot, beats: [Beat]) -> Bool {
   every at in 1..beats.size {
     beats[at].key < shot.keys.size and is_no_earlier(shot.keys[beats[at].key], beats[at].way)
@@ -34,6 +39,7 @@ spec fn is_no_earlier(key: Key, way: Way) -> Bool {
   match way {
     :until(frame) => key.frame is some(asked) and frame >= asked
     :takes(frames) => key.takes is some(asked) and frames >= asked
+    :quickest => true
   }
 }
 
@@ -54,9 +60,9 @@ pub fn workable_beats(shot: Shot, course: Course) -> List<Beat> {
         beats[at] = reached
         at += 1
       }
-      :too_soon(least) => beats[at].delay_to(frame_after(least))
+      :too_soon(least) => beats[at].delay_to(as_frame(least))
       :too_late => {
-        // The move starts at rest, so the second beat is never too late.
+        // From rest it's never too late, so the beat before is neither the first nor held.
         at -= 1
         beats[at].delay_to(number_to_slow_down(course, beats[at - 1], beats[at], beats[at + 1]))
       }
@@ -67,22 +73,27 @@ pub fn workable_beats(shot: Shot, course: Course) -> List<Beat> {
 }
 
 fn beats_of(shot: Shot) -> List<Beat> {
-  start = shot.keys[0].frame else 0
-  var beats: List<Beat> = [Beat { key: 0, way: :until(start), arrival: start }]
+  (start, hold) = (shot.keys[0].frame else 0, shot.keys[0].frames_held())
+  var beats: List<Beat> = [Beat { key: 0, way: :until(start), hold, arrival: start }]
   for key in 1..shot.keys.size {
-    if shot.keys[key].frame is some(frame) {
-      beats.push(Beat { key, way: :until(frame) })
-    } else if shot.keys[key].takes is some(frames) {
-      beats.push(Beat { key, way: :takes(frames) })
+    if shot.is_timed(key) {
+      beats.push(Beat { key, way: way_to(shot, key), hold: shot.keys[key].frames_held() })
     }
   }
 
   beats
 }
 
+fn way_to(shot: Shot, key: Int) -> Way {
+  if shot.keys[key].frame is some(frame) { return :until(frame) }
+  if shot.keys[key].takes is some(frames) { return :takes(frames) }
+  :quickest
+}
+
 fn Way.number(self) -> Frame {
   match self {
     :until(number) | :takes(number) => number
+    :quickest => 0
   }
 }
 
@@ -90,25 +101,32 @@ fn Way.number(self) -> Frame {
 fn Beat.delay_to(edit self, number: Frame) {
   require number > @way.number()
 
-  @way = if @way is :until(_) { :until(number) } else { :takes(number) }
+  @way = match @way {
+    :until(_) => :until(number)
+    :takes(_) => :takes(number)
+    :quickest => panic("only a mark is delayed")
+  }
 }
 
 // Returns the first higher number for `mark` that lets the crane pass it slowly enough for `next`.
 // It stops short at one that's too late for `mark` itself, since `previous` has to move first.
 fn number_to_slow_down(course: Course, previous: Beat, mark: Beat, next: Beat) -> Frame {
   enough = if (mark.way, next.way) is (:until(_), :until(frame)) { frame } else { max_frame }
-  nearest_int(frame_after(F64(mark.way.number() + 1)), enough, number => {
+  nearest_int(as_frame(mark.way.number() + 1), enough, number => {
     var delayed = mark
     delayed.delay_to(number)
     :on_time(reached) = reach(course, previous, delayed) else return true
-    can_last(course.leg(mark.key, next.key), reached.window, F64(frames_between(reached, next)))
+    frames = frames_between(reached, next) else panic("only a mark is too late")
+    can_last(course.leg(mark.key, next.key), reached.window, F64(frames))
   })
 }
 
-fn frames_between(from: Beat, to: Beat) -> Int {
+// Returns none unless `to` is a mark.
+fn frames_between(from: Beat, to: Beat) -> Int? {
   match to.way {
-    :until(frame) => frame - from.arrival
+    :until(frame) => frame - from.departure()
     :takes(frames) => frames
+    :quickest => none
   }
 }
 
@@ -118,13 +136,14 @@ fn can_last(leg: Leg, entry: Window, frames: F64) -> Bool {
 
 fn reach(course: Course, from: Beat, to: Beat) -> Reach {
   leg = course.leg(from.key, to.key)
-  frames = frames_between(from, to)
-  missing = leg.duration(leg.fastest(from.window.high, F64.infinity())).ceil() - F64(frames)
-  if missing > 0.0 { return :too_soon(F64(to.way.number()) + missing) }
+  fewest = frame_after(leg.duration(leg.fastest(from.window.high, F64.infinity())))
+  frames =
+    frames_between(from, to) else return :on_time(Beat { ..to, arrival: from.departure() + fewest })
+  if frames < fewest { return :too_soon(to.way.number() + fewest - frames) }
   if not can_last(leg, from.window, F64(frames)) { return :too_late }
 
   window = exit_window(leg, from.window, F64(frames))
-  :on_time(Beat { ..to, arrival: from.arrival + frames, window })
+  :on_time(Beat { ..to, arrival: from.departure() + frames, window })
 }
 
 // A lower exit makes the fastest way take longer, and a higher one cuts the slowest way short.

@@ -1,7 +1,7 @@
 // Bisection, for tests whose answer changes only once between the two values given.
 
 // Returns the whole number nearest to `wanted` that passes, given that `known` does.
-pub fn nearest_int(wanted: Int, known: Int, passes: fn(Int) -> Bool) -> Int {
+pub fn nearest_int<E>(wanted: Int, known: Int, passes: fn(Int) -> Bool fails E) -> Int {
   if wanted == known or passes(wanted) { return wanted }
 
   var bad = wanted, good = known

@@ -30,7 +30,10 @@ pub data Key {
   name: Text?,
   frame: Frame?,
   takes: Frame? = none,  // frames since the crane left the last timed key
+  hold: Frame? = none,   // frames to stay at rest on the key
 }
+
+pub fn Key.frames_held(self) -> Frame { @hold else 0 }
 
 pub data Shot { fps: FrameRate, axes: List<Axis>, keys: List<Key> }
   where axes.size >= 1, keys.size >= 1, every axis in axes { axis.keys.size == keys.size }
@@ -46,6 +49,7 @@ pub spec fn only_delays_marks(asked: Shot, later: Shot) -> Bool {
 
 pub spec fn is_same_or_later(asked: Key, later: Key) -> Bool {
   later.name == asked.name
+    and later.hold == asked.hold
     and is_no_lower(asked.frame, later.frame)
     and is_no_lower(asked.takes, later.takes)
 }
@@ -54,7 +58,7 @@ spec fn is_no_lower(asked: Frame?, later: Frame?) -> Bool {
   if asked is some(number) { later is some(offered) and offered >= number } else { later is none }
 }
 
-// An offer keeps every mark, adds none, lowers no number, and raises at least one.
+// An offer keeps every mark and hold, adds none, lowers no number, and raises at least one.
 pub spec fn is_offer_for(asked: Shot, offer: Shot) -> Bool {
   only_delays_marks(asked, offer) and any index, key in asked.keys {
     (key.frame is some(frame) and offer.keys[index].frame is some(later) and later > frame)
@@ -89,10 +93,15 @@ pub fn key_label(index: Int, name: Text?) -> Text {
 }
 
 pub fn Shot.is_timed(self, key: Int) -> Bool {
-  key == 0 or @keys[key].frame is not none or @keys[key].takes is not none
+  key == 0
+    or @keys[key].frame is not none
+    or @keys[key].takes is not none
+    or @keys[key].hold is not none
 }
 
-pub fn Shot.has_only_frames(self) -> Bool { @keys.all(key => key.takes is none) }
+pub fn Shot.has_only_frames(self) -> Bool {
+  @keys.all(key => key.takes is none and key.hold is none)
+}
 
 pub fn Shot.label(self, key: Int) -> Text { key_label(key, @keys[key].name) }
 

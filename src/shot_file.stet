@@ -11,7 +11,7 @@ type Name = Text where is_name(it), "must be printable and not blank"
 type Number = json.RawJson where decimal.split(it.text()) is not none, "must be a number"
 
 data AxisEntry { name: Name, max_speed: Number, max_acceleration: Number }
-data KeyEntry { name: Name?, at: Map<Text, Number>, frame: Frame?, takes: Frame? }
+data KeyEntry { name: Name?, at: Map<Text, Number>, frame: Frame?, takes: Frame?, hold: Frame? }
 data ShotFile { fps: FrameRate, axes: List<AxisEntry>, keys: List<KeyEntry> }
 
 ShotFile is Json
@@ -40,11 +40,12 @@ spec fn is_shot_of(read: Shot, file: ShotFile) -> Bool {
       read.keys[index].name == entry.name
         and read.keys[index].frame == entry.frame
         and read.keys[index].takes == entry.takes
+        and read.keys[index].hold == entry.hold
     }
 }
 
 pub fn parse(source: [u8]) -> Shot {
-  // The shot has the file's frame rate, axes, limits, keys and marks, in the file's order.
+  // The shot has the file's frame rate, axes, limits, keys, marks and holds, in the file's order.
   // - Turning a number's digits into ticks is only tested.
   claim if succeeds {
     json.decode_strict<ShotFile>(source) returns file and is_shot_of(result, file)
@@ -65,7 +66,12 @@ pub fn parse(source: [u8]) -> Shot {
   Shot {
     fps: file.fps,
     axes: file.axes.map(entry => read_axis(entry, file.keys)),
-    keys: file.keys.map(entry => Key { name: entry.name, frame: entry.frame, takes: entry.takes }),
+    keys: file.keys.map(entry => Key {
+      name: entry.name,
+      frame: entry.frame,
+      takes: entry.takes,
+      hold: entry.hold,
+    }),
   }
 }
 

@@ -98,3 +98,9 @@ test "`takes` is a whole number of frames, on a key that isn't the first and has
     == `key 2 "door": a key can't have both "frame" and "takes"`
   expect refusal("-10.5}", `-10.5}, "takes": 0`) == `key 1: the first key can't have "takes"`
 }
+
+test "`hold` is a whole number of frames" {
+  expect parse(sample.replace("96", `96, "hold": 0`)).keys[1]
+    == Key { name: "door", frame: 96, hold: 0 }
+  expect refusal("96", `96, "hold": ` + each("-1", "1.5", "10000001")).contains("keys[1].hold")
+}

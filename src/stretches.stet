@@ -1,10 +1,10 @@
-// Splits a move into stretches, each held back by one limit of one motor, or by a mark.
+// Splits a move into stretches, each held back by one limit of one motor, a mark or a hold.
 import ./cells { Bound, Cap, Ramp }
 import ./course { Course }
 import ./shot { Shot }
 import ./timing { Timing, total_frames }
 
-pub type Cause = motor(Bound) | mark(key: Size)
+pub type Cause = motor(Bound) | mark(key: Size) | hold(key: Size)
 
 // It covers the steps from frame `from` to frame `to`.
 pub data Stretch { from: Size, to: Size, cause: Cause }
@@ -77,6 +77,8 @@ fn brief_bound(course: Course, timing: Timing, start: F64, axes: [Int]) -> Bound
 // A step is judged by its middle. The move's last step may end early. `quickest` is the fastest
 // profile that has the same two ends as the timing's.
 fn cause_of_step(course: Course, timing: Timing, quickest: [F64], start: F64) -> Cause {
+  if timing.is_hold { return :hold(timing.to_key) }
+
   cell_count = timing.times.size - 1
   if cell_count == 0 { return :mark(timing.to_key) }
 

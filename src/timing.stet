@@ -11,9 +11,12 @@ pub data Timing {
   frames: Frame,
   profile: List<F64>,
   times: List<F64>,  // when each boundary is passed, in frames since `from_key`
+  is_hold: Bool = false,
 }
 
 pub spec fn total_frames(timings: [Timing]) -> Int { timings.sum(timing => timing.frames) }
+
+pub fn as_frame(number: Int) -> Frame { Frame.of(number) else fail TooLong {} }
 
 // Returns the first whole frame at or after `time`.
 pub fn frame_after(time: F64) -> Frame {
@@ -55,8 +58,26 @@ pub fn exactly(
   Timing { from_key, to_key, frames, profile, times }
 }
 
+// Like `flat_out`, for an entry that's been chosen to take `frames`, or less than a frame under.
+pub fn flat_out_within(
+  leg: Leg,
+  from_key: Size,
+  to_key: Size,
+  entry: F64,
+  frames: Frame,
+) -> Timing {
+  profile = leg.fastest(entry, 0.0)
+  times = times_along(leg, profile)
+  if times[leg.cells.size] > F64(frames) { return exactly(leg, from_key, to_key, profile, frames) }
+  Timing { from_key, to_key, frames, profile, times }
+}
+
 pub fn waiting(key: Size, frames: Frame) -> Timing {
   Timing { from_key: key, to_key: key, frames, profile: [0.0], times: [0.0] }
+}
+
+pub fn holding(key: Size, frames: Frame) -> Timing {
+  Timing { ..waiting(key, frames), is_hold: true }
 }
 
 // Returns the cell that the crane is in at `time`, counted from the leg's first.
