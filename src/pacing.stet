@@ -4,9 +4,10 @@
 // move looks like the quickest one played slowly, so it eases in and out.
 import ./course { Course }
 import ./leg { Leg, fastest_under }
-import ./schedule { Beat, Window }
+import ./schedule { Beat }
 import ./search { nearest }
 import ./timing { Timing }
+import ./window { Window }
 
 // Returns timings from the first key to the last. The beats are `schedule.workable_beats`.
 pub fn timings(course: Course, beats: [Beat]) -> List<Timing> {

@@ -4,12 +4,10 @@
 // reached. So this carries forward the whole range of energies with which the crane can be on each.
 import ./course { Course }
 import ./leg { Leg }
-import ./search { nearest, nearest_int }
+import ./search { nearest_int }
 import ./shot { Frame, Key, Shot, max_frame }
-import ./timing { as_frame, frame_after }
-
-// A range of energies.
-pub data Window { low: F64, high: F64 }
+import ./timing { as_frame }
+import ./window { Lengths, Window, any_speed, at_rest }
 
 // What decides the length of the way from the beat before.
 pub type Way =
@@ -25,8 +23,6 @@ type Reach =
   | on_time(Beat)
   | too_soon(least: Int)  // The mark's number has to be this or more.
   | too_late  // The crane comes through the beat before too fast to lose that much time.
-
-const at_rest = Window { low: 0.0, high: 0.0 }
 
 // After the first, each beat that's a mark has the shot's own number or a higher one.
 pub spec fn are_no_earlier(shot: Shot, beats: [Beat]) -> Bool {
@@ -117,7 +113,7 @@ fn number_to_slow_down(course: Course, previous: Beat, mark: Beat, next: Beat) -
     delayed.delay_to(number)
     :on_time(reached) = reach(course, previous, delayed) else return true
     frames = frames_between(reached, next) else panic("only a mark is too late")
-    can_last(course.leg(mark.key, next.key), reached.window, F64(frames))
+    can_last(course.leg(mark.key, next.key), reached.window, frames)
   })
 }
 
@@ -130,27 +126,18 @@ fn frames_between(from: Beat, to: Beat) -> Int? {
   }
 }
 
-fn can_last(leg: Leg, entry: Window, frames: F64) -> Bool {
-  leg.cells.is_empty() or leg.duration(leg.slowest(entry.low, 0.0)) >= frames
+fn can_last(leg: Leg, entry: Window, frames: Int) -> Bool {
+  window.lengths(leg, entry, any_speed).most >= frames
 }
 
 fn reach(course: Course, from: Beat, to: Beat) -> Reach {
   leg = course.leg(from.key, to.key)
-  fewest = frame_after(leg.duration(leg.fastest(from.window.high, F64.infinity())))
+  Lengths { fewest, most } = window.lengths(leg, from.window, any_speed)
   frames =
     frames_between(from, to) else return :on_time(Beat { ..to, arrival: from.departure() + fewest })
   if frames < fewest { return :too_soon(to.way.number() + fewest - frames) }
-  if not can_last(leg, from.window, F64(frames)) { return :too_late }
+  if frames > most { return :too_late }
 
-  window = exit_window(leg, from.window, F64(frames))
-  :on_time(Beat { ..to, arrival: from.departure() + frames, window })
-}
-
-// A lower exit makes the fastest way take longer, and a higher one cuts the slowest way short.
-fn exit_window(leg: Leg, entry: Window, frames: F64) -> Window {
-  most = leg.fastest(entry.high, F64.infinity())[leg.cells.size]
-  least = min(most, leg.slowest(entry.low, 0.0)[leg.cells.size])
-  low = nearest(least, most, exit => leg.duration(leg.fastest(entry.high, exit)) <= frames)
-  high = nearest(most, low, exit => leg.duration(leg.slowest(entry.low, exit)) >= frames)
-  Window { low, high }
+  exit = window.exits(leg, from.window, F64(frames))
+  :on_time(Beat { ..to, arrival: from.departure() + frames, window: exit })
 }
