@@ -1,8 +1,9 @@
-// The whole path, cut into cells, with the fastest way along it. It stops at each held key, but
-// marks play no part here.
+// The whole path, cut into cells, with the fastest way along it. It stops at each held key.
+// The marks' numbers play no part here, so a refusal's offer has the same course as its shot.
 import ./cells { Cap, Cell, Motor }
 import ./leg { Leg, fastest_under }
 import ./path { Segment }
+import ./search { nearest }
 import ./shot { Axis, Shot, max_frame }
 
 pub data Course {
@@ -54,7 +55,30 @@ pub fn Course.new(shot: Shot) -> Course {
   segments = path.fit(shot)
   var course = assemble(shot, segments, segments.map(segment => cells.cut(segment, motors)))
   for _ in 0..refinements { course = refined(shot, course, motors) }
+  course.leave_room_to_wait(shot)
   course
+}
+
+// A shared way may be given any number of frames, so the crane has to start it slowly enough to
+// stop a cell short of the hold. That costs it the braking distance of one very short cell.
+fn Course.leave_room_to_wait(edit self, shot: Shot) {
+  if shot.has_only_frames() { return }
+
+  var caps = @fastest, from = 0
+  for key in 1..shot.keys.size {
+    if shot.is_way_shared(key) {
+      leg = @leg(from, key)
+      caps[@key_boundaries[from]] = nearest(
+        leg.ceiling[0],
+        0.0,
+        entry => leg.duration(leg.slowest(entry, 0.0)) == F64.infinity(),
+      )
+    }
+
+    if shot.is_timed(key) { from = key }
+  }
+
+  @fastest = fastest_under(@cells, caps)
 }
 
 fn refined(shot: Shot, course: Course, motors: [Motor]) -> Course {

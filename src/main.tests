@@ -332,3 +332,24 @@ test "every row of a hold is exactly on its key" with scenarios {
       `
   })
 }
+
+test "the free ways before a frame share its spare frames in proportion" with scenarios {
+  asked = door_shot([0.0, 1.1, 3.5], [(2, 276)], holds: [(1, 24)])
+  with_tool(() => {
+    expect_cues(asked, "1,,0,0\n2,door,102,126\n3,balcony,276,276\n", 276)
+    expect run_command("-", input: json_of(asked)).stderr.lines()[2..] == [
+      `0-102    the mark at key 3 "balcony" (track speed peaks at 34%)`,
+      `102-126  the hold at key 2 "door"`,
+      `126-276  the mark at key 3 "balcony" (track speed peaks at 50%)`,
+    ]
+  })
+}
+
+test "a shot isn't refused because its even sharing can't be met" with scenarios {
+  // The crane passes the balcony at 1.23 m/s or more, so the next 0.4 m can take only 9 frames.
+  keys = [0.0, 1.1, 3.5, 3.9, 8.0]
+  asked = door_shot(keys, [(3, 300)], takes: [(2, 57), (4, 120)], holds: [(1, 0)])
+  with_tool(() => {
+    expect_cues(asked, "1,,0,0\n2,door,234,234\n3,balcony,291,291\n4,,300,300\n5,,420,420\n", 420)
+  })
+}

@@ -9,7 +9,7 @@ import ./search { nearest }
 import ./timing { Timing }
 import ./window { Window }
 
-// Returns timings from the first key to the last. The beats are `schedule.workable_beats`.
+// Returns timings from the first key to the last. The beats come from `sharing.settle`.
 pub fn timings(course: Course, beats: [Beat]) -> List<Timing> {
   last = beats[beats.size - 1]
   last_key = course.key_boundaries.size - 1
@@ -38,11 +38,11 @@ fn time_way(course: Course, from: Beat, to: Beat, wanted: F64, exit: F64) -> Tim
   frames = to.arrival - from.departure()
   if to.way is :quickest {
     entry =
-      nearest(wanted, from.window.high, entry => is_quick_enough(leg, entry, 0.0, F64(frames)))
+      nearest(wanted, from.window().high, entry => is_quick_enough(leg, entry, 0.0, F64(frames)))
     return timing.flat_out_within(leg, from.key, to.key, entry, frames)
   }
 
-  profile = stretch(leg, F64(frames), from.window, wanted, exit)
+  profile = stretch(leg, F64(frames), from.window(), wanted, exit)
   timing.exactly(leg, from.key, to.key, profile, frames)
 }
 
@@ -63,7 +63,7 @@ fn natural_energy(course: Course, beats: [Beat], at: Int) -> F64 {
   beat = beats[at]
   pace = 2.0 / (slowdown(course, beats, at) + slowdown(course, beats, at + 1))
   energy = course.fastest[course.key_boundaries[beat.key]] * pace * pace
-  energy.clamp(beat.window.low, beat.window.high)
+  energy.clamp(beat.window().low, beat.window().high)
 }
 
 // Returns a profile that takes `frames`, ends with `exit`, and starts within `entries`, as near to

@@ -4,6 +4,7 @@ import ./pacing
 import ./safety { SafeMove }
 import ./sampling
 import ./schedule
+import ./sharing
 import ./shot { Shot, is_offer_for, max_frame }
 import ./stretches { Stretch }
 import ./timing { TooLong }
@@ -29,13 +30,13 @@ pub fn plan(shot: Shot) -> Outcome {
     match beat.way {
       :until(frame) => keys[beat.key].frame = frame
       :takes(frames) => keys[beat.key].takes = frames
-      :quickest => {}
+      :shared | :quickest => {}
     }
   }
 
   // Frames that are only offered are planned and checked in full too, so that they're sure to work.
   workable = Shot { ..shot, keys }
-  timings = pacing.timings(course, beats)
+  timings = pacing.timings(course, sharing.settle(course, beats))
 
   // A shot that's timed by frames alone has always been let off its last leg (see NOTES.md).
   if timings.sum(timing => timing.frames) > max_frame and not shot.has_only_frames() {

@@ -21,7 +21,7 @@ test "a mark that comes too soon moves to the earliest frame" {
 
 test "the window holds the speeds with which a mark can be passed on time" {
   // To cover 3 m in 3 s, it can speed up and then brake to 3 - √6 m/s, or wait and reach √6 m/s.
-  window = marks_for([0.0, 3.0, 20.0], [(1, 30)])[0].window
+  window = marks_for([0.0, 3.0, 20.0], [(1, 30)])[0].window()
   in_meters_a_second = 20.0 * 10.0
   expect (window.low.sqrt() * in_meters_a_second - (3.0 - 6.0.sqrt())).abs() < 0.01
   expect (window.high.sqrt() * in_meters_a_second - 6.0.sqrt()).abs() < 0.01

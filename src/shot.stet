@@ -99,6 +99,17 @@ pub fn Shot.is_timed(self, key: Int) -> Bool {
     or @keys[key].hold is not none
 }
 
+// Returns the mark that the way to a timed key is slowed for, if any.
+pub fn Shot.mark_for(self, key: Int) -> Int? {
+  if @keys[key].takes is not none { return key }
+  key + try @keys[key..].find_where(later => later.frame is not none)
+}
+
+// The way to such a key gets a share of the frames before a later key's `frame`.
+pub fn Shot.is_way_shared(self, key: Int) -> Bool {
+  key > 0 and @keys[key].hold is not none and @mark_for(key) is some(mark) and mark > key
+}
+
 pub fn Shot.has_only_frames(self) -> Bool {
   @keys.all(key => key.takes is none and key.hold is none)
 }

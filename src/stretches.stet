@@ -30,8 +30,9 @@ pub fn find(shot: Shot, course: Course, timings: [Timing]) -> List<Stretch> {
 
     leg = course.leg(timing.from_key, timing.to_key)
     quickest = leg.fastest(timing.profile[0], timing.profile[leg.cells.size])
+    mark = shot.mark_for(timing.to_key) else timing.to_key
     for step in 0..timing.frames {
-      var cause = cause_of_step(course, timing, quickest, F64(step))
+      var cause = cause_of_step(course, timing, quickest, mark, F64(step))
       if cause is :motor(bound) and not noisy.has(bound.axis) {
         if brief_bound(course, timing, F64(step), noisy) is some(brief) { cause = :motor(brief) }
       }
@@ -75,12 +76,12 @@ fn brief_bound(course: Course, timing: Timing, start: F64, axes: [Int]) -> Bound
 }
 
 // A step is judged by its middle. The move's last step may end early. `quickest` is the fastest
-// profile that has the same two ends as the timing's.
-fn cause_of_step(course: Course, timing: Timing, quickest: [F64], start: F64) -> Cause {
+// profile that has the same two ends as the timing's, and `mark` is the one that it's slowed for.
+fn cause_of_step(course: Course, timing: Timing, quickest: [F64], mark: Size, start: F64) -> Cause {
   if timing.is_hold { return :hold(timing.to_key) }
 
   cell_count = timing.times.size - 1
-  if cell_count == 0 { return :mark(timing.to_key) }
+  if cell_count == 0 { return :mark(mark) }
 
   at = timing.cell_at((start + min(start + 1.0, timing.times[cell_count])) / 2.0)
   if reached_bound(course, timing, at, _ => true) is some(bound) { return :motor(bound) }
@@ -88,7 +89,7 @@ fn cause_of_step(course: Course, timing: Timing, quickest: [F64], start: F64) ->
   // The crane may do all its waiting in one cell, between braking hard and speeding up again.
   cell = course.cells[course.key_boundaries[timing.from_key] + at]
   wait = timing.times[at + 1] - timing.times[at] - cell.duration(quickest[at], quickest[at + 1])
-  if wait > 1.0 { return :mark(timing.to_key) }
+  if wait > 1.0 { return :mark(mark) }
 
   // In the cell where one limit hands over to another, neither is reached, so its neighbors count.
   for neighbor in [at + 1, at - 1] {
@@ -98,7 +99,7 @@ fn cause_of_step(course: Course, timing: Timing, quickest: [F64], start: F64) ->
     }
   }
 
-  :mark(timing.to_key)
+  :mark(mark)
 }
 
 fn reached_bound(course: Course, timing: Timing, at: Int, counts: fn(Bound) -> Bool) -> Bound? {
