@@ -2,9 +2,9 @@
 //
 // A *pace* is a speed as a share of the quickest move's at the same point. At a steady pace, the
 // move looks like the quickest one played slowly, so it eases in and out.
+import ./beat { Beat }
 import ./course { Course }
 import ./leg { Leg, fastest_under }
-import ./schedule { Beat }
 import ./search { nearest }
 import ./timing { Timing }
 import ./window { Window }

@@ -2,8 +2,8 @@
 //
 // Each of those ways but the last ends at a hold, so they don't affect each other's speeds, and can
 // take as long as they like (see src/course.stet). The last ends at the mark, perhaps at speed.
+import ./beat { Beat, arrive }
 import ./course { Course }
-import ./schedule { Beat }
 import ./window { Lengths, Window, any_speed }
 
 // Gives each shared way a length, which leaves one window at each beat. The beats are
@@ -18,7 +18,7 @@ pub fn settle(course: Course, take beats: List<Beat>) -> List<Beat> {
       share_out(course, edit beats[at - 1..at + count + 1], onward[at + count])
     }
 
-    beats[at] = schedule.arrive(course, beats[at - 1], beats[at])
+    beats[at] = arrive(course, beats[at - 1], beats[at])
   }
 
   beats
