@@ -5,7 +5,7 @@ import ./search { nearest }
 import ./samples {
   any_kind_of_shot, axis_of, coarse_shot, near_miss_shot, noisy_shot, random_shot, shot_of,
 }
-import ./samples { ticks, with_random_beats, with_random_marks }
+import ./samples { crowded_shot, ticks, with_random_beats, with_random_marks }
 import ./shot { Axis, Frame, Key }
 import ./timing { TooLong }
 
@@ -141,6 +141,46 @@ test "any holds and `takes` are met, or refused with numbers that are then accep
   var rng = random.new(seed)
   shot = any_kind_of_shot(edit rng)
   check_marks(with_random_beats(edit rng, shot))
+}
+
+// Returns a drawn shot with holds or `takes` that can be met, or else none.
+fn met_move(edit rng: random.Rng) -> SafeMove? {
+  drawn = if rng.chance(0.6) { crowded_shot(edit rng) } else { random_shot(edit rng) }
+  match plan(with_random_beats(edit rng, drawn)) {
+    :ready(move, _) | :too_soon(move) => if move.shot.has_only_frames() { none } else { move }
+  }
+}
+
+fn with_number(shot: Shot, key: Int, number: Frame) -> Shot {
+  var keys = shot.keys
+  if keys[key].takes is none { keys[key].frame = number } else { keys[key].takes = number }
+  Shot { ..shot, keys }
+}
+
+test "if one mark of a shot that works is made too soon, it alone is offered, at its least" {
+  set_time_limit(120s)
+  var rng = random.new(each(0..100))
+  shot = (met_move(edit rng) else return).shot
+  for index in 1..shot.keys.size {
+    worked = shot.keys[index].frame else shot.keys[index].takes else continue
+    :too_soon(offer) = plan(with_number(shot, index, 0)) else continue
+    offered =
+      offer.shot.keys[index].frame else offer.shot.keys[index].takes else panic("it's a mark")
+    expect offered <= worked and offer.shot == with_number(shot, index, offered)
+    expect plan(with_number(shot, index, offered - 1)) is :too_soon(_)
+  }
+}
+
+test "a shot that works with its holds' arrivals fixed also works with them free" {
+  set_time_limit(120s)
+  var rng = random.new(each(0..150))
+  shot = (met_move(edit rng) else return).shot
+  var keys = shot.keys
+  for edit key in keys[1..] {
+    if key.hold is not none and rng.chance(0.8) { key = Key { ..key, frame: none, takes: none } }
+  }
+
+  expect plan(Shot { ..shot, keys }) is :ready(_, _)
 }
 
 test "a lone mark is offered the frame on which the quickest move passes it, and no earlier one works" {

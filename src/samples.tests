@@ -120,11 +120,19 @@ pub fn noisy_shot(edit rng: random.Rng) -> Shot {
   Shot { ..shot, axes }
 }
 
+// Returns a shot without marks whose keys are often too close for the crane to stop between them.
+pub fn crowded_shot(edit rng: random.Rng) -> Shot {
+  var keys: List<F64> = [0.0]
+  for step in 0..rng.between(2, 7) { keys.push(keys[step] + 10.0.pow(2.2 * rng.float() - 1.7)) }
+  shot_of([axis_of("track", 0.5 + 2.0 * rng.float(), 0.3 + 2.0 * rng.float(), keys)], fps: 10)
+}
+
 pub fn any_kind_of_shot(edit rng: random.Rng) -> Shot {
   match rng.below(5) {
     0 => coarse_shot(edit rng)
     1 => near_miss_shot(edit rng)
     2 => noisy_shot(edit rng)
+    3 => crowded_shot(edit rng)
     else => random_shot(edit rng)
   }
 }

@@ -1,5 +1,5 @@
 // Decides whether the marks can be met, and if not, which higher numbers can.
-import ./beat { Beat, Way, arrive, beats_of, first_miss, is_flexible, miss_of }
+import ./beat { Beat, Miss, Way, arrive, beats_of, first_miss, is_flexible, miss_of }
 import ./course { Course }
 import ./search { nearest_int }
 import ./shot { Frame, Key, Shot, max_frame }
@@ -27,7 +27,8 @@ pub fn workable_beats(shot: Shot, course: Course) -> List<Beat> {
   claim if succeeds { are_no_earlier(shot, result) }
   claim terminates
 
-  var beats = beats_of(shot), at = 1
+  // A shot that's timed by frames alone keeps the offers that it has always had.
+  var beats = beats_of(shot), at = 1, may_move_alone = not shot.has_only_frames()
   while at < beats.size {
     // Each pass delays a mark, which can only happen so often, or goes on to the next.
     invariant are_no_earlier(shot, beats)
@@ -38,16 +39,72 @@ pub fn workable_beats(shot: Shot, course: Course) -> List<Beat> {
         beats[at] = arrive(course, beats[at - 1], beats[at])
         at += 1
       }
-      some(:too_soon(least)) => beats[at].delay_to(as_frame(least))
+      some(:too_soon(least)) => {
+        alone = if may_move_alone {
+          number_that_works_alone(course, beats[at - 1..], least)
+        } else {
+          none
+        }
+
+        beats[at].delay_to(alone else as_frame(least))
+        may_move_alone = false
+      }
       some(:too_late) => {
         late = at
         at = mark_to_delay(course, beats[..late + 1])
         beats[at].delay_to(number_to_slow_down(course, beats[at - 1..late + 1]))
+        may_move_alone = false
       }
     }
   }
 
   beats
+}
+
+// Returns the least number for the second of `beats` with which no other mark has to change. That
+// may be above `least`, which reaches it so fast that a later mark could be missed.
+fn number_that_works_alone(course: Course, beats: [Beat], least: Int) -> Frame? {
+  origin = if beats[1].way is :takes(_) { beats[0].departure() } else { 0 }
+  next_frame = 2 + (beats[2..].find_where(later => later.way is :until(_)) else beats.size - 2)
+  deadline = beats.get(next_frame)?.way.number() else max_frame
+  most = latest_arrival(beats[1..next_frame], deadline) - origin
+  var failed = least - 1
+  while failed < most {
+    // A frame only matters much to a speed near the two ends, so the steps between are longer.
+    number = failed + 1 + min(failed - least, most - failed) / 64
+    (at, miss) = miss_with(course, beats, number)
+      else return nearest_int(failed + 1, number, tried => miss_with(course, beats, tried) is none)
+
+    if at == 1 and miss is :too_late { return none }
+    is_doubtful = number == least or (at == next_frame and miss is :too_soon(_))
+    if is_doubtful and not might_work_alone(course, beats, origin + number) { return none }
+    failed = number
+  }
+
+  none
+}
+
+// Returns the last frame for the first of `beats` that leaves time for their holds and `takes`.
+fn latest_arrival(beats: [Beat], deadline: Frame) -> Int {
+  deadline - beats.sum(beat => beat.hold) - beats[1..].sum(beat => beat.way.number())
+}
+
+fn miss_with(course: Course, beats: [Beat], number: Frame) -> (Int, Miss)? {
+  var tried = copy beats
+  tried[1].delay_to(number)
+  first_miss(course, edit tried)
+}
+
+// Tries all the numbers for the second of `beats` at once, by pairing each of their speeds with
+// each frame from `earliest` on. If even that misses a mark, so does each of them.
+fn might_work_alone(course: Course, beats: [Beat], earliest: Int) -> Bool {
+  from = Beat { ..beats[0], can_be_later: true }
+  latest = arrive(course, from, Beat { ..beats[1], way: :until(max_frame) })
+  if latest.windows.is_empty() { return false }
+
+  var tried = copy beats[1..]
+  tried[0] = Beat { ..latest, arrival: earliest, can_be_later: true }
+  first_miss(course, edit tried) is none
 }
 
 // The last of `beats` is too late, so the crane has to pass the one before it more slowly. Returns

@@ -72,3 +72,16 @@ test "a mark comes too soon if the crane couldn't then slow down for a `takes`" 
   expect frames_for(keys, [(1, 25)], takes: [(2, 500)]) == [31, 500]
   expect frames_for(keys, [], takes: [(1, 25), (2, 500)]) == [31, 500]
 }
+
+test "a lone mark is offered more than its earliest if that lets the others stay" {
+  // The sooner it passes 3 m, the more it has to brake to take 7 frames for the next meter. Before
+  // frame 27, that leaves it too slow to do the meter after in 5.
+  expect frames_for([0.0, 3.0, 4.0, 5.0, 30.0], [], takes: [(1, 1), (2, 7), (3, 5)]) == [27, 7, 5]
+}
+
+test "a lone mark is offered a frame just before the next if only that gives the crane a run-up" {
+  // There's no room to gain speed after 3 m, so the 0.1 m from there has to take a single frame.
+  keys = [0.0, 3.0, 3.1, 3.6, 30.0]
+  next = each(100, 9_000_000)
+  expect frames_for(keys, [(1, 0), (2, next)], takes: [(3, 5)]) == [next - 1, next, 5]
+}
