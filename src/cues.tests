@@ -1,5 +1,6 @@
+import random
 import ./planner
-import ./samples { axis_of, shot_of }
+import ./samples { axis_of, crowded_shot, shot_of, with_random_beats }
 import ./shot { Frame }
 
 fn arrivals_for(keys: [F64], marks: [(Int, Frame)]) -> List<Int> {
@@ -21,4 +22,29 @@ test "a key that a row is exactly on is cued on that row" {
 test "a repeated key is reached at once, unless it's a mark" {
   expect arrivals_for([0.0, 0.0, 0.0, 3.0], [(2, 50), (3, 90)]) == [0, 0, 50, 90]
   expect arrivals_for([0.0, 3.0, 3.0, 3.0], [(0, 5), (1, 70), (3, 100)]) == [5, 70, 70, 100]
+}
+
+test "a key that repeats a held one is reached when the hold ends" {
+  shot = shot_of([axis_of("track", 9.0, 1.0, [0.0, 3.0, 3.0])], fps: 10, holds: [(1, 20)])
+  :ready(move, _) = planner.plan(shot) else panic("it has no marks")
+  expect find(move)[1..] == [Cue { arrives: 35, leaves: 55 }, Cue { arrives: 55, leaves: 55 }]
+}
+
+test "on a track that only goes forward, the cues can be read off the rows" (seed: u32) {
+  var rng = random.new(seed)
+  drawn = crowded_shot(edit rng)
+  move = match planner.plan(with_random_beats(edit rng, drawn)) {
+    :ready(move, _) | :too_soon(move) => move
+  }
+
+  track = move.rows.tracks[0]
+  for index, cue in find(move) {
+    (key, goal) = (move.shot.keys[index], drawn.axes[0].keys[index])
+    expect cue.leaves == cue.arrives + (key.hold else 0)
+    if index == 0 or (key.frame else key.takes else key.hold) is not none {
+      expect track[cue.arrives..cue.leaves + 1].all(at => at == goal)
+    } else {
+      expect track.find_where(at => at >= goal) == cue.arrives
+    }
+  }
 }

@@ -1,7 +1,7 @@
 import random
 import ./planner
 import ./samples { axis_of, coarse_shot, crane_axes, noisy_shot, random_shot, shot_of }
-import ./samples { ticks, with_random_marks }
+import ./samples { ticks, with_random_beats, with_random_marks }
 
 fn lines_for(shot: Shot) -> List<Text> {
   text = match planner.plan(shot) {
@@ -155,10 +155,20 @@ fn check_motor(cause: Str, usages: [Usage], keys_passed: Int) {
   expect slack_frames <= 3 * (keys_passed + 1) + usage.loads.size / 50
 }
 
-fn check_mark(cause: Str, usages: [Usage], asked: Shot, from: Int, to: Int) {
-  next = asked.keys.find_where(key => key.frame is some(frame) and frame > from)
-    else panic("no mark is left to hold back frame {from}")
-  expect asked.keys[next].frame is some(frame) and to <= frame
+// A stretch is slowed for the next timed key if that has `takes`, and otherwise for the next frame.
+fn check_mark(cause: Str, usages: [Usage], move: SafeMove, from: Int, to: Int) {
+  (keys, arrivals) = (move.shot.keys, move.rows.arrivals)
+  ahead = List.filled_by(keys.size, key => key).filter(key => arrivals[key] > from)
+  timed =
+    ahead.first_where(key => (keys[key].frame else keys[key].takes else keys[key].hold) is not none)
+  next = if timed is some(key) and keys[key].takes is not none {
+    key
+  } else {
+    ahead.first_where(key => keys[key].frame is not none)
+      else panic("no mark is left to hold back frame {from}")
+  }
+
+  expect to <= arrivals[next]
 
   top = usages.map(usage => usage.peak()).max_by(peak => peak) else panic("a shot has an axis")
   var details: List<Text> = ["holding still"]
@@ -183,7 +193,7 @@ fn check_report(drawn: Shot) {
   last_frame = move.rows.tracks[0].size - 1
   expect lines[0].starts_with("The move ends on frame {last_frame}, ")
 
-  var from = 0
+  var from = 0, holds = List<(Text, Int, Int)>()
   for line in lines[min(2, lines.size)..] {
     (frames, some(cause)) = line.cut(' ') else panic("a stretch has a cause")
     to = frames.strip_prefix("{from}-")?.to_int() else panic("{frames} should start at {from}")
@@ -191,7 +201,9 @@ fn check_report(drawn: Shot) {
 
     usages = usages_in(move, from, to)
     if cause.contains("the mark") {
-      check_mark(cause.trim(), usages, asked, from, to)
+      check_mark(cause.trim(), usages, move, from, to)
+    } else if cause.contains("the hold") {
+      holds.push((cause.trim(), from, to))
     } else {
       check_motor(cause.trim(), usages, move.rows.arrivals.count(frame => from < frame <= to))
     }
@@ -200,6 +212,16 @@ fn check_report(drawn: Shot) {
   }
 
   expect from == last_frame
+
+  var asked_holds = List<(Text, Int, Int)>()
+  for index, key in asked.keys {
+    if key.hold is some(frames) and frames > 0 {
+      arrival = move.rows.arrivals[index]
+      asked_holds.push(("the hold at key {index + 1}", arrival, arrival + frames))
+    }
+  }
+
+  expect holds == asked_holds
 }
 
 fn check_drawn_reports(seed: u32) {
@@ -220,6 +242,13 @@ test "the rows bear out the report when there's noise on a still axis" {
   drawn = noisy_shot(edit rng)
   check_report(drawn)
   check_report(with_random_marks(edit rng, drawn))
+}
+
+test "the rows bear out the report when there are holds and `takes`" (seed: u32) {
+  set_time_limit(120s)
+  var rng = random.new(seed)
+  drawn = if rng.chance(0.25) { coarse_shot(edit rng) } else { random_shot(edit rng) }
+  check_report(with_random_beats(edit rng, drawn))
 }
 
 test "the drawn shots in which a motor was once blamed for a wait" {

@@ -1,6 +1,8 @@
+import random
 import ./planner
-import ./samples { axis_of, shot_of }
-import ./shot { Frame }
+import ./samples { axis_of, crowded_shot, random_shot, shot_of }
+import ./search { nearest_int }
+import ./shot { Frame, Key, Shot }
 
 test in_proportion {
   252, [51, 75] => [102, 150]
@@ -68,4 +70,60 @@ test "a way gets less than its share if a later mark needs the speed" {
   (holds, takes): (List<(Int, Frame)>, List<(Int, Frame)>) = ([(1, 0)], [(2, 100)])
   expect arrivals_for(keys, [(3, 475)], holds, takes)[..4] == [0, 372, 472, 475]
   expect arrivals_for(keys, [(3, 475), (4, 485)], holds, takes)[..4] == [0, 373, 473, 475]
+}
+
+// The rest is a plain model of two free ways, which finds what's possible by giving the hold a
+// frame.
+
+fn arrivals_of(shot: Shot) -> List<Size>? {
+  :ready(move, _) = planner.plan(shot) else return none
+  move.rows.arrivals
+}
+
+fn works_with_frame(shot: Shot, key: Int, frame: Frame) -> Bool {
+  var keys = shot.keys
+  keys[key].frame = frame
+  arrivals_of(Shot { ..shot, keys }) is not none
+}
+
+// Returns a shot that works, with one hold, one later frame, and a `takes` on many other keys.
+fn shot_with_two_free_ways(edit rng: random.Rng, drawn: Shot, held: Int, mark: Int) -> Shot {
+  var keys = drawn.keys
+  for index in 1..keys.size {
+    if index != held and index != mark and rng.chance(0.6) {
+      keys[index].takes = if rng.chance(0.7) { 0 } else { rng.below(60) }
+    }
+  }
+
+  keys[held].hold = rng.below(20)
+  keys[mark].frame = rng.below(1500)
+  match planner.plan(Shot { ..drawn, keys }) {
+    :ready(move, _) | :too_soon(move) => move.shot
+  }
+}
+
+test "a hold begins at its share of the frames, or as near to that as any frame for it would work" {
+  set_time_limit(120s)
+  var rng = random.new(each(0..80))
+  drawn = if rng.chance(0.7) { crowded_shot(edit rng) } else { random_shot(edit rng) }
+  if drawn.keys.size < 3 { return }
+  held = rng.between(1, drawn.keys.size - 2)
+  mark = rng.between(held + 1, drawn.keys.size - 1)
+  shot = shot_with_two_free_ways(edit rng, drawn, held, mark)
+  arrivals = arrivals_of(shot) else panic("it works")
+
+  var unhurried = shot.keys
+  for edit key in unhurried[held + 1..] { key = Key { name: none, frame: none } }
+  earliest = (arrivals_of(Shot { ..shot, keys: unhurried }) else panic("it asks for less"))[held]
+  latest = nearest_int(arrivals[mark], arrivals[held], frame => works_with_frame(shot, held, frame))
+
+  start = shot.keys[..held].sum(key => key.takes else 0)
+  end = arrivals[mark] - shot.keys[held..mark].sum(key => (key.takes else key.hold) else 0)
+  (first_need, second_need) = (earliest - start, end - latest)
+  if first_need + second_need == 0 { return }
+  share = F64(end - start) * F64(first_need) / F64(first_need + second_need)
+  fair = start + (share.round().to_int() else panic("it's a frame"))
+  expect works_with_frame(shot, held, arrivals[held])
+  expect arrivals[held]
+    == nearest_int(fair, arrivals[held], frame => works_with_frame(shot, held, frame))
 }

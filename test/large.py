@@ -9,12 +9,29 @@ from decimal import Decimal
 
 
 def run(shot):
-    command = [os.environ["PROGRAM"], "-", "--out", "rows.csv"]
+    command = [os.environ["PROGRAM"], "-", "--out", "rows.csv", "--cues"]
     return subprocess.run(command, input=json.dumps(shot), capture_output=True, text=True)
 
 
 def exact(number):
     return Decimal(repr(number))
+
+
+def is_timed(key):
+    return "frame" in key or "takes" in key or "hold" in key
+
+
+def check_cues(shot, sheet):
+    cues = [tuple(map(int, line.split(",")[2:])) for line in sheet.splitlines()[1:]]
+    assert len(cues) == len(shot["keys"])
+    left = 0
+    for key, (arrives, leaves) in zip(shot["keys"], cues):
+        assert arrives == key.get("frame", arrives)
+        assert arrives - left == key.get("takes", arrives - left) >= 0
+        assert leaves - arrives == key.get("hold", 0)
+        if is_timed(key):
+            left = leaves
+    return cues
 
 
 def check_rows(shot):
@@ -26,6 +43,9 @@ def check_rows(shot):
     assert [int(row[0]) for row in rows] == list(range(len(rows)))
     assert f"ends on frame {len(rows) - 1}," in result.stderr
 
+    cues = check_cues(shot, result.stdout)
+    assert cues[-1][1] <= len(rows) - 1
+
     fps = exact(shot["fps"])
     for column, axis in enumerate(shot["axes"], 1):
         track = [Decimal(row[column]) for row in rows]
@@ -33,9 +53,9 @@ def check_rows(shot):
         changes = [after - before for before, after in zip(steps, steps[1:])]
         assert max(map(abs, steps)) * fps <= exact(axis["max_speed"])
         assert max(map(abs, changes)) * fps * fps <= exact(axis["max_acceleration"])
-        for key in shot["keys"]:
-            if "frame" in key:
-                assert track[key["frame"]] == exact(key["at"][axis["name"]])
+        for key, (arrives, leaves) in zip(shot["keys"], cues):
+            if is_timed(key):
+                assert set(track[arrives:leaves + 1]) == {exact(key["at"][axis["name"]])}
 
 
 def check_refused_then_accepted(shot):
@@ -43,6 +63,8 @@ def check_refused_then_accepted(shot):
     assert result.returncode == 1, result.stderr
     for key, frame in re.findall(r"key (\d+) .*; frame (\d+) would work", result.stderr):
         shot["keys"][int(key) - 1]["frame"] = int(frame)
+    for key, frames in re.findall(r"key (\d+) .*; (\d+) frames would work", result.stderr):
+        shot["keys"][int(key) - 1]["takes"] = int(frames)
     check_rows(shot)
 
 
@@ -81,6 +103,28 @@ def test_a_thousand_keys_with_noise():
     check_refused_then_accepted(shot)
 
 
+def test_a_thousand_beats():
+    shot = winding_shot(1000)
+    for index, key in enumerate(shot["keys"]):
+        if index % 3 == 0:
+            key["hold"] = index % 7
+        if index % 5 == 4:
+            key["frame"] = 75 * index
+        elif index % 2 == 1:
+            key["takes"] = 60
+    check_refused_then_accepted(shot)
+
+
+def test_a_takes_on_every_frame():
+    keys = [{"at": {"track": round(0.2 * (frame / 24) ** 2, 9)}, "takes": 1} for frame in range(200)]
+    del keys[0]["takes"]
+    axis = {"name": "track", "max_speed": 30, "max_acceleration": 0.5}
+    shot = {"fps": 24, "axes": [axis], "keys": keys + [{"at": {"track": 30}}]}
+    check_rows(shot)
+    keys[-1]["takes"] = 5000
+    check_refused_then_accepted(shot)
+
+
 def test_a_mark_on_every_frame():
     # These marks speed up at 0.4 m/s², which the motor can follow.
     keys = [{"at": {"track": round(0.2 * (frame / 24) ** 2, 9)}, "frame": frame} for frame in range(200)]
@@ -106,5 +150,7 @@ def test_the_longest_move():
 
 test_a_thousand_keys()
 test_a_thousand_keys_with_noise()
+test_a_thousand_beats()
+test_a_takes_on_every_frame()
 test_a_mark_on_every_frame()
 test_the_longest_move()
