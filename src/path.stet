@@ -56,7 +56,7 @@ pub fn fit(shot: Shot) -> List<Segment> {
     }
   }
 
-  count = shot.keys.size - 1
+  count = shot.axes[0].keys.size - 1  // This reads the axes alone, for `timing_has_no_say`.
   moving_lengths = segment_lengths(shot.really_moving_axes(), count)
   var still_lengths = segment_lengths(shot.axes, count)
   for segment, edit length in still_lengths {
@@ -80,6 +80,15 @@ pub proof fn noise_has_no_say(one: Shot, other: Shot, in_one: Size, in_other: Si
 
   claim if fit(one) returns one_path and fit(other) returns other_path {
     identical(one_path[segment].axes[in_one], other_path[segment].axes[in_other])
+  }
+}
+
+// Holds and marks never change the path. Two shots with the same axes get the very same segments.
+pub proof fn timing_has_no_say(one: Shot, other: Shot) {
+  require one.axes == other.axes
+
+  claim if fit(one) returns one_path and fit(other) returns other_path {
+    identical(one_path, other_path)
   }
 }
 

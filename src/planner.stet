@@ -20,6 +20,13 @@ pub fn plan(shot: Shot) -> Outcome {
   // The stretches cover the whole move, with no gap or overlap.
   claim if succeeds and result is :ready(move, found) { stretches.cover(found, move.last_frame()) }
 
+  // With a hold or a `takes`, neither a move nor an offer runs past the last frame that a shot may.
+  claim if succeeds and not shot.has_only_frames() {
+    match result {
+      :ready(move, _) | :too_soon(move) => move.last_frame() <= 10_000_000
+    }
+  }
+
   // A refusal comes with a safe move that differs only in having some marks later.
   claim if succeeds and result is :too_soon(offer) { is_offer_for(shot, offer.shot) }
 

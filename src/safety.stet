@@ -173,6 +173,29 @@ pub proof fn no_key_is_skipped(move: SafeMove, index: Size, key: Size) {
       <= axis.max_speed * 1000
 }
 
+// Whoever counts on a hold gets it: the move lasts through it, and no axis stirs from the key.
+pub proof fn no_hold_is_cut_short(move: SafeMove, index: Size, key: Size, since: Size) {
+  require index < move.shot.axes.size, key < move.shot.keys.size
+  require move.shot.keys[key].hold is some(frames) and since <= frames
+
+  spec frame = move.rows.arrivals[key] + since
+  claim frame < move.rows.tracks[index].size
+  claim move.rows.tracks[index][frame] == move.shot.axes[index].keys[key]
+
+  spec (axis, track) = (move.shot.axes[index], move.rows.tracks[index])
+  spec arrival = move.rows.arrivals[key]
+  prove is_safe_track(move.shot, move.rows.arrivals, axis, track)
+  prove holds(
+    axis,
+    move.shot.fps.units,
+    track,
+    key,
+    arrival,
+    arrival + move.shot.keys[key].frames_held(),
+  )
+  prove position(track, frame) == axis.keys[key]
+}
+
 pub fn SafeMove.last_frame(self) -> Size { @rows.tracks[0].size - 1 }
 
 fn check_order(shot: Shot, arrivals: [Size]) -> Bool {

@@ -70,6 +70,9 @@ fn number_that_works_alone(course: Course, beats: [Beat], least: Int) -> Frame? 
   most = latest_arrival(beats[1..next_frame], deadline) - origin
   var failed = least - 1
   while failed < most {
+    invariant failed >= least - 1
+    decreases most - failed
+
     // A frame only matters much to a speed near the two ends, so the steps between are longer.
     number = failed + 1 + min(failed - least, most - failed) / 64
     (at, miss) = miss_with(course, beats, number)
