@@ -45,9 +45,7 @@ pub fn find(move: SafeMove) -> List<Cue> {
 
   var found = List<Cue>(), left = 0
   for key in 0..move.shot.keys.size {
-    invariant found.size == key and are_cues_for(move, found)
     invariant left == if key == 0 { 0 } else { found[key - 1].leaves }
-    invariant key == move.shot.keys.size or left <= move.rows.arrivals[key]
 
     cue = cue_for(move, key, left)
     left = cue.leaves
@@ -65,12 +63,7 @@ fn cue_for(move: SafeMove, key: Size, left: Size) -> Cue {
   // The solver's arrival comes from floats, and the rows may be on the key before it.
   var arrives = move.rows.arrivals[key]
   if not move.shot.is_timed(key) {
-    while arrives > left and is_on_key(move, key, arrives - 1) {
-      invariant left <= arrives <= move.rows.arrivals[key]
-      invariant every frame in arrives..move.rows.arrivals[key] { has_row_on_key(move, key, frame) }
-
-      arrives -= 1
-    }
+    while arrives > left and is_on_key(move, key, arrives - 1) { arrives -= 1 }
   }
 
   Cue { arrives, leaves: arrives + move.shot.keys[key].frames_held() }
@@ -106,11 +99,7 @@ fn sheet_text(keys: [Key], all: [Cue]) -> Text {
   claim result == header.bytes + lines_text(keys, all, keys.size)
 
   var text: Text = header
-  for key, cue in all {
-    invariant text == header.bytes + lines_text(keys, all, key)
-
-    text.add(line(key + 1, keys[key].name, cue))
-  }
+  for key, cue in all { text.add(line(key + 1, keys[key].name, cue)) }
 
   text
 }

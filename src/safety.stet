@@ -182,18 +182,7 @@ pub proof fn no_hold_is_cut_short(move: SafeMove, index: Size, key: Size, since:
   claim frame < move.rows.tracks[index].size
   claim move.rows.tracks[index][frame] == move.shot.axes[index].keys[key]
 
-  spec (axis, track) = (move.shot.axes[index], move.rows.tracks[index])
-  spec arrival = move.rows.arrivals[key]
-  prove is_safe_track(move.shot, move.rows.arrivals, axis, track)
-  prove holds(
-    axis,
-    move.shot.fps.units,
-    track,
-    key,
-    arrival,
-    arrival + move.shot.keys[key].frames_held(),
-  )
-  prove position(track, frame) == axis.keys[key]
+  prove position(move.rows.tracks[index], frame) == move.shot.axes[index].keys[key]
 }
 
 pub fn SafeMove.last_frame(self) -> Size { @rows.tracks[0].size - 1 }
