@@ -23,7 +23,8 @@
 7. A nearly still axis never changes the path of the axes that really move.
 8. Every axis, however little it moves, passes its own keys in order, is exactly on each mark, and
    keeps within its limits.
-9. Every hold and every `takes` lasts exactly the frames that were asked for, or the shot is refused.
+9. Every hold and every `takes` lasts exactly the frames that were asked for, or the shot is
+   refused.
 10. Holds and `takes` never change the path, only its timing.
 11. The cue sheet's frames are those of the rows.
 12. A shot isn't refused if some way of sharing out its frames would meet it.
@@ -32,23 +33,27 @@
 - The path depends on the keys' positions alone. An axis with the same position at two keys in a row
   stays still between them.
 - "Smooth" doesn't limit jerk. Speeds never jump, but accelerations may.
-- A move is stretched evenly up to its last mark, and goes flat out only after it. So does a free way
-  to a hold that has no `frame` at or after it, which rests for what's left of its last frame.
+- A move is stretched evenly up to its last mark, and goes flat out only after it. A free way to a
+  hold with no `frame` at or after it goes flat out too, and rests for what's left of its last
+  frame.
 - Shares are rounded down, and the frames left over go to the largest fractions, the earliest first.
   If none of the free ways needs a frame, the last gets them all.
 - If the sharing before a `frame` and the sharing after it can't both be even, the earlier one wins.
 - The stop at a repeated key is an instant, which may fall between two rows, so that no row is on
   the key.
-- A refusal only moves marks later, and never reorders them. When just one mark is too soon to reach,
-  its number is the least that the solver can meet. When marks have to make room for each other,
-  the numbers work but may not be the least.
+- A refusal only moves marks later, and never reorders them. When just one mark is too soon to
+  reach, its number is the least that the solver can meet. When marks have to make room for each
+  other, the numbers work but may not be the least.
+- In a shot with a hold or a `takes`, a lone mark is offered more than its earliest if that spares
+  the other marks. In any other shot it's offered its earliest, and they move too.
 - Marks on a repeated key may share a frame, unless a nearly still axis differs between them.
-- While the other axes wait, nearly still ones start and end at rest, but don't stop at keys between.
+- While the other axes wait, nearly still ones start and end at rest, but don't stop at keys
+  between.
 - The solver keeps a hair under each limit, so a move that would take exactly 48 frames takes 49.
 - If the last key isn't a mark, the last row is the first frame on which the crane has stopped.
 - The report judges each frame's step by its middle, so a motor that it names may ease off for a few
-  frames where it turns or hands over. Waiting is put down to the next mark, or on a free way, to the
-  next `frame`.
+  frames where it turns or hands over. Waiting is put down to the next mark, or on a free way, to
+  the next `frame`.
 - A key that isn't timed is cued on the first row that's exactly on it or past it. For the last key,
   that can be a frame before the move ends, if less than a billionth of a unit was left to go.
 - A nearly still axis may hold the others back for much less than a frame. So unless a mark holds
@@ -57,9 +62,10 @@
   beyond a billion. The frame rate has at most three places, and is at most 1,000,000.
 - Rounding the rows to nine places uses up two billionths of a unit from each frame's acceleration.
   That slows a very gentle motor at a very high frame rate, by up to 41%.
-- A move can't run past frame 10,000,000, where floats get too coarse to time it.
+- A move can't run past frame 10,000,000, where floats get too coarse to time it, but see the first
+  open question.
 - A moving axis is refused if rounding its rows could use up half of what a limit allows in one
   frame. At 24 fps, that's an acceleration under about 0.0000023, or more if it travels millions.
-- An unknown field or axis in the shot is refused, as are two axes of one name, an axis named "frame"
-  and an `--out` that's the shot itself, even by way of a link or of standard input.
+- An unknown field or axis in the shot is refused, as are two axes of one name, an axis named
+  "frame" and an `--out` that's the shot itself, even by way of a link or of standard input.
 - `--out` is replaced whole or not at all.

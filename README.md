@@ -26,16 +26,28 @@ The report goes to standard error.
     78-106   track speed
     ...
 
-A mark that comes too soon is refused, and no rows are written.
+With `--cues`, standard output gets a cue sheet in place of the rows. `--out` still gets the rows.
+A key that isn't timed arrives and leaves on the first frame on which the crane has reached it.
+
+    $ tmp/main examples/beats.json --cues
+    key,name,arrives,leaves
+    1,,0,0
+    2,door,51,75
+    3,balcony,171,171
+
+A mark that comes too soon is refused, and no rows or cues are written.
 
     $ sed 's/"frame": 72/"frame": 40/' examples/reveal.json | tmp/main -
     crane: key 2 "door" comes too soon at frame 40; frame 51 would work
+    $ sed 's/"takes": 96/"takes": 40/' examples/beats.json | tmp/main -
+    crane: key 3 "balcony" comes too soon after 40 frames; 75 frames would work
 
 A mark also comes too soon if the crane would pass it too fast to slow down for the next one. Every
-mark that has to move is listed, and the listed frames work together.
+mark that has to move is listed, and the listed numbers work together. An offer may raise `frame`
+and `takes`, and never changes a hold.
 
 It exits with 0 for a move, 1 for a mark that comes too soon, 2 for input that it can't use, and 3
-if the rows couldn't be written.
+if the rows or the cue sheet couldn't be written.
 
 ## The shot
 
@@ -54,12 +66,32 @@ if the rows couldn't be written.
 }
 ```
 
-- Each axis has its own unit, such as meters or degrees. Limits are per second and per second squared.
-- Every key gives a position for every axis. A key with a `frame` is a mark. Its `name` is optional.
+- Each axis has its own unit, such as meters or degrees. Limits are per second and per second
+  squared.
+- Every key gives a position for every axis. Its `name` is optional.
+- A key with a `frame` or `takes` is a mark.
 - The crane starts at rest on frame 0, and ends at rest on the last key. After the last mark, or if
   there's none, it goes as fast as it can.
-- To stop at a key, repeat it. To hold there, give both copies a frame. A frame on the first key
-  holds the crane until then.
+- A frame on the first key keeps the crane there until then.
+- The crane also stops at a repeated key, but that changes the path around it. A `hold` doesn't.
+
+### Holds and lengths
+
+A key is *timed* if it's the first, or has `frame`, `takes` or `hold`. Each is a whole number of
+frames, from 0 up.
+
+- `"hold": 24` brings the crane to rest on the key on a whole frame, its *arrival*, and it leaves 24
+  frames later. The report gives the hold a line. A hold on the last key lengthens the move.
+- `"takes": 96` puts the key 96 frames after the crane leaves the nearest timed key before it. It
+  can't go with `frame`, or on the first key. Either of the two fixes a held key's arrival.
+
+The way from one timed key to the next is *free* unless the second has `takes`.
+
+- If neither a held key nor a later one has a `frame`, a free way to it takes the fewest whole
+  frames that it can.
+- Between one `frame` (or the start) and the next, the free ways share the frames that holds and
+  `takes` leave, in proportion to the fewest that each needs. Where the limits or marks rule that
+  out, they come as near to it as they can.
 
 ### Noise on a still axis
 
@@ -68,7 +100,8 @@ apart.
 
 - It has no say in the path of the other axes. They follow the path that they would without it.
 - It still passes its own keys in order, is exactly on each mark, and keeps within its own limits.
-  Those can hold the crane back, mostly between keys that nearly touch, and then the report names it.
+  Those can hold the crane back, mostly between keys that nearly touch, and then the report names
+  it.
 - Where two keys in a row differ only on nearly still axes, the others stop and wait while those
   move. So marks on two such keys can't share a frame.
 - If every axis is nearly still, they all shape the path.
@@ -77,9 +110,10 @@ apart.
 
 src/path.stet fits monotone cubics through the keys, and src/cells.stet turns the limits into bounds
 on short cells of that path, with src/lead.stet for keys that nearly touch. src/leg.stet has the
-forward and backward passes. src/schedule.stet carries the range of possible speeds from mark to
-mark, and src/pacing.stet picks among them. All of that works in floats, and only proposes rows,
-which src/safety.stet then checks in exact integers.
+forward and backward passes. src/beat.stet carries the possible speeds from one timed key to the
+next, and src/schedule.stet raises the marks that it misses. src/sharing.stet gives the free ways
+their lengths, and src/pacing.stet picks among the speeds. All of that works in floats, and only
+proposes rows, which src/safety.stet then checks in exact integers.
 
 A shot with 1,000 marks and six axes takes about 2 seconds and 250 MB, and both grow with the keys.
 
@@ -89,7 +123,10 @@ A shot with 1,000 marks and six axes takes about 2 seconds and 250 MB, and both 
 - From frame to frame, no axis exceeds its speed or acceleration limit, counting the start from rest
   and the stop at the end.
 - Every axis has one position for each frame, starts on the first key and ends on the last.
-- On a mark's frame, every axis is exactly on that mark.
+- On a mark's frame, every axis is exactly on that mark. For a `takes`, that's exactly its number of
+  frames after the crane left the timed key before.
+- Every axis is exactly on a held key from its arrival until the hold's frames have passed. The
+  steps into a hold and out of it are at most half of a frame's acceleration, as they are from rest.
 - The keys are approached in order, and on its way to a key no axis backs up or goes beyond it.
 - No key is skipped. If one is passed between two rows, those leave each axis time to go by way of
   it at top speed, and it's beyond them by at most 3/16 of a frame's acceleration.
@@ -97,16 +134,24 @@ A shot with 1,000 marks and six axes takes about 2 seconds and 250 MB, and both 
 
 **Proved:**
 - The check of the rows accepts just the moves that keep those rules. So every axis has a row within
-  half a frame's travel of each of its keys.
-- Rows are only written for a move that passed that check for the shot that was read, with the frame
-  rate, limits, keys and marks of the input that you named.
-- Standard output gets the header, then exactly one line for each frame, in order, with its number
-  and each axis's checked position.
-- A refusal comes with a move that passed the check with the same positions, limits and frame rate.
-  It keeps every mark, adds none and moves at least one. It moves none earlier, given the check on
-  the search. Each moved mark is named with its new frame, and no rows are written.
-- Once the command line is accepted, it exits with 0 just when it has written the rows, and with 1
-  just when it has refused a mark.
+  half a frame's travel of each of its keys, and no hold is cut short.
+- Rows and cues are only written for a move that passed that check for the shot that was read, with
+  the frame rate, limits, keys, marks and holds of the input that you named. If both are written,
+  they're of the same move.
+- Rows on standard output are the header, then exactly one line for each frame, in order, with its
+  number and each axis's checked position.
+- The cue sheet is its header, then one line for each key, in order. A timed key's cue is its
+  checked arrival and the end of its hold. Any other's is its checked arrival, or the first of the
+  rows just before that which are already on it, but never before the crane leaves the key before.
+- A refusal comes with a move that passed the check with the same positions, limits, holds and frame
+  rate. It keeps every mark, adds none and raises at least one number. It lowers none, given the
+  check on the search. Each raised mark is named with its new number, and no rows or cues are
+  written.
+- Once the command line is accepted, it exits with 0 just when it has written the rows or cues that
+  were asked for, and with 1 just when it has refused a mark.
+- With a hold or a `takes`, no move or offer runs past frame 10,000,000.
+- Shots with the same axes and positions are fitted with the very same curves, whatever their marks
+  and holds.
 - An axis that really moves is fitted with the very same curves, whichever nearly still axes are in
   the shot.
 - The stretches that the report is given cover the whole move, with no gap or overlap.
@@ -118,8 +163,14 @@ A shot with 1,000 marks and six axes takes about 2 seconds and 250 MB, and both 
   small, for the frame rate, that rounding to nine places uses up part of it. An acceleration of
   0.01 loses 0.6% at 240 fps, and 12% at 1,000 fps. It can also lose where keys nearly touch and a
   nearly still axis is so weak that it sets the pace. The worst of 6,000 drawn shots lost 8%.
-- That marks which can be met aren't refused, and that the frames in a refusal are accepted when you
-  ask for them.
+- That marks which can be met aren't refused, however the frames have to be shared, and that the
+  numbers in a refusal are accepted when you ask for them.
+- That a lone mark is offered the least number that works. If the only numbers that let the other
+  marks stay are a narrow band, over 64 frames from both its earliest and its latest, the search can
+  step over them. The offer then moves several marks.
+- When each hold begins, and how the free ways share their frames.
+- That a key which isn't timed is cued on the very first row that has reached it, and how a cue
+  is turned into a line of CSV.
 - That the path is smooth, and keeps within the limits between frames.
 - That each row is a point on that path. The check looks at each axis alone, and only puts them all
   on a key within the same frame, or at the same instant if it's a mark.
@@ -128,5 +179,5 @@ A shot with 1,000 marks and six axes takes about 2 seconds and 250 MB, and both 
 - Turning a number's digits into billionths, and refusing input that can't be used.
 - That an `--out` file holds what would have been printed, is replaced whole or not at all, and is
   never the shot itself.
-- The report's text, and which motor or mark it names. It's compared with the rows on drawn shots,
-  with marks and without.
+- The report's text, and which motor, mark or hold it names. It's compared with the rows on drawn
+  shots, with marks and holds and without.

@@ -26,6 +26,11 @@ sed 's/"frame": 72/"frame": 40/' "$shot" > soon.json
 expect_exit 1 "$PROGRAM" soon.json
 expect_text err 'key 2 "door" comes too soon at frame 40; frame 51 would work'
 
+beats="$(dirname "$0")/../examples/beats.json"
+expect_exit 0 "$PROGRAM" "$beats" --cues
+expect_text out '2,door,51,75'
+expect_text out '3,balcony,171,171'
+
 cp "$shot" own.json
 expect_exit 2 "$PROGRAM" - --out own.json < own.json
 expect_text err '--out is the shot itself'
