@@ -1,13 +1,13 @@
 # Notes
 
 ## Open questions
-- A shot with no `hold` or `takes` can run past frame 10,000,000, by the way that follows its last
-  mark. The ticket says that no move can, and also that such shots stay as they were. They stay, and
-  only a shot with one of the new fields is held to the limit. Should the others be too?
-- What does a free way "need", when frames are shared? Here it's the fewest frames with which every
-  mark can still be met, so it counts having to pass a mark slowly.
-- When does the crane reach a key that isn't timed, and repeats a held key? Here it's when the hold
-  ends, so that the cue sheet's frames never go back.
+- Rounding the rows to fewer places can take a motor over its limits, which the `--places` ticket
+  doesn't mention. Rule 1 wins: such a move is planned again with room for the rounding, so it can
+  end later or have a mark refused. If the places are too few for that, it's bad input. Is that what
+  you want, or does the controller smooth the rows?
+- What if a key has more places than `--places` gives? No row can be exactly on it, so rules 2 to 4
+  win, and the shot is refused if one has to be. Should the keys be rounded for you instead? That
+  would move a mark by up to half of the last place.
 
 ## Rules that must always hold
 1. No motor is ever asked to go faster, or to speed up or brake harder, than its limits, whatever
@@ -28,6 +28,9 @@
 10. Holds and `takes` never change the path, only its timing.
 11. The cue sheet's frames are those of the rows.
 12. A shot isn't refused if some way of sharing out its frames would meet it.
+13. With `--places N`, every position in the rows has exactly N decimal places, and the rules above
+    hold of the rows as they're written. `--places 9` is the same as leaving it out.
+14. No move runs past frame 10,000,000. One that would is bad input.
 
 ## Other rules
 - The path depends on the keys' positions alone. An axis with the same position at two keys in a row
@@ -36,6 +39,8 @@
 - A move is stretched evenly up to its last mark, and goes flat out only after it. A free way to a
   hold with no `frame` at or after it goes flat out too, and rests for what's left of its last
   frame.
+- What a free way "needs" is the fewest frames with which every mark can still be met, so it counts
+  having to pass a mark slowly.
 - Shares are rounded down, and the frames left over go to the largest fractions, the earliest first.
   If none of the free ways needs a frame, the last gets them all.
 - If the sharing before a `frame` and the sharing after it can't both be even, the earlier one wins.
@@ -55,17 +60,26 @@
   frames where it turns or hands over. Waiting is put down to the next mark, or on a free way, to
   the next `frame`.
 - A key that isn't timed is cued on the first row that's exactly on it or past it. For the last key,
-  that can be a frame before the move ends, if less than a billionth of a unit was left to go.
+  that can be before the move ends, if what was left to go is too little for the rows to show.
+- A key that isn't timed, and repeats a held key, is cued when the hold ends.
 - A nearly still axis may hold the others back for much less than a frame. So unless a mark holds
   back that step, the report names such an axis if it reaches a limit at any point in it.
 - Positions are rounded to nine decimal places, and limits are rounded down to nine. Neither may be
   beyond a billion. The frame rate has at most three places, and is at most 1,000,000.
 - Rounding the rows to nine places uses up two billionths of a unit from each frame's acceleration.
   That slows a very gentle motor at a very high frame rate, by up to 41%.
-- A move can't run past frame 10,000,000, where floats get too coarse to time it, but see the first
-  open question.
+- With `--places`, the rows are the nine-place rows rounded, with halves away from zero, whenever
+  those keep the rules. Otherwise the move is planned again, with one of the last place taken from
+  each frame's top speed and two from its acceleration. Rule 6 counts those as used.
+- The report, the cues and the offers are for the rounded rows, even if `--cues` leaves those
+  unwritten. So an offer is only sure to work with the same `--places`.
+- The first key, the last and each timed one must fit in the places. Any other key may have more,
+  unless the rounded rows would then miss it or go beyond it.
+- A mark that comes too soon is bad input, and gets no offer, if the offer's move would run past
+  frame 10,000,000.
 - A moving axis is refused if rounding its rows could use up half of what a limit allows in one
-  frame. At 24 fps, that's an acceleration under about 0.0000023, or more if it travels millions.
+  frame. At 24 fps, that's an acceleration under about 0.0000023, or more if it travels millions. Each
+  place fewer makes it ten times that, but rows that keep the rules as they are aren't refused.
 - An unknown field or axis in the shot is refused, as are two axes of one name, an axis named
   "frame" and an `--out` that's the shot itself, even by way of a link or of standard input.
 - `--out` is replaced whole or not at all.
