@@ -149,7 +149,7 @@ A shot with 1,000 marks and six axes takes about 2 seconds and 250 MB, and both 
   written.
 - Once the command line is accepted, it exits with 0 just when it has written the rows or cues that
   were asked for, and with 1 just when it has refused a mark.
-- With a hold or a `takes`, no move or offer runs past frame 10,000,000.
+- No move or offer runs past frame 10,000,000.
 - Shots with the same axes and positions are fitted with the very same curves, whatever their marks
   and holds.
 - An axis that really moves is fitted with the very same curves, whichever nearly still axes are in

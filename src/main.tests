@@ -353,3 +353,11 @@ test "a shot isn't refused because its even sharing can't be met" with scenarios
     expect_cues(asked, "1,,0,0\n2,door,234,234\n3,balcony,291,291\n4,,300,300\n5,,420,420\n", 420)
   })
 }
+
+test "a move that would run on past frame ten million after its last mark is bad input"
+    with scenarios {
+  asked = door_shot([0.0, 1.1, 3.5], [(1, 10_000_000)])
+  with_tool(() => {
+    expect is_refused("-", json_of(asked), "the move would run past frame 10000000")
+  })
+}

@@ -20,8 +20,8 @@ pub fn plan(shot: Shot) -> Outcome {
   // The stretches cover the whole move, with no gap or overlap.
   claim if succeeds and result is :ready(move, found) { stretches.cover(found, move.last_frame()) }
 
-  // With a hold or a `takes`, neither a move nor an offer runs past the last frame that a shot may.
-  claim if succeeds and not shot.has_only_frames() {
+  // Neither a move nor an offer runs past the last frame that a shot may.
+  claim if succeeds {
     match result {
       :ready(move, _) | :too_soon(move) => move.last_frame() <= 10_000_000
     }
@@ -44,11 +44,7 @@ pub fn plan(shot: Shot) -> Outcome {
   // Frames that are only offered are planned and checked in full too, so that they're sure to work.
   workable = Shot { ..shot, keys }
   timings = pacing.timings(course, sharing.settle(course, beats))
-
-  // A shot that's timed by frames alone has always been let off its last leg (see NOTES.md).
-  if timings.sum(timing => timing.frames) > max_frame and not shot.has_only_frames() {
-    fail TooLong {}
-  }
+  if timings.sum(timing => timing.frames) > max_frame { fail TooLong {} }
 
   move = safety.approve(workable, sampling.sample(workable, course, timings))
     else panic("the planned move failed its safety check")
