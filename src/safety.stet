@@ -1,9 +1,10 @@
 // The last word on a move. The solver works in floats and only proposes rows. This module checks
 // them in exact integers, and is the only one that can make a SafeMove.
-import ./shot { Axis, Position, Shot }
+import ./shot { Axis, Places, Position, Shot, fits, max_places }
 
-// The arrival at a key is the first frame on which the crane has reached it.
-pub data Rows { arrivals: List<Size>, tracks: List<List<Position>> }
+// The arrival at a key is the first frame on which the crane has reached it. The positions are
+// already rounded to `places`, so what's checked is what's written.
+pub data Rows { arrivals: List<Size>, tracks: List<List<Position>>, places: Places = max_places }
 
 pub type SafeMove { pub readonly shot: Shot, pub readonly rows: Rows }
   claim is_safe_move(@shot, @rows)
@@ -132,9 +133,14 @@ spec fn is_safe_track(shot: Shot, arrivals: [Size], axis: Axis, track: [Position
     }
 }
 
+pub fn all_fit(tracks: [List<Position>], places: Places) -> Bool {
+  tracks.all(track => track.all(at => fits(at, places)))
+}
+
 pub spec fn is_safe_move(shot: Shot, rows: Rows) -> Bool {
   is_in_order(shot, rows.arrivals)
     and is_on_time(shot, rows.arrivals)
+    and all_fit(rows.tracks, rows.places)
     and rows.tracks.size == shot.axes.size
     and every index, axis in shot.axes {
       is_safe_track(shot, rows.arrivals, axis, rows.tracks[index])
@@ -146,7 +152,7 @@ pub fn approve(take shot: Shot, take rows: Rows) -> SafeMove? {
   claim if result is some(move) { move.shot == old shot and move.rows == old rows }
 
   if not check_order(shot, rows.arrivals) or rows.tracks.size != shot.axes.size { return none }
-  if not check_times(shot, rows.arrivals) { return none }
+  if not check_times(shot, rows.arrivals) or not all_fit(rows.tracks, rows.places) { return none }
   for index, axis in shot.axes {
     if not check_track(shot, rows.arrivals, axis, rows.tracks[index]) { return none }
   }

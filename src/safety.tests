@@ -131,3 +131,11 @@ test "a hold on the last key needs exactly its rows" {
   (rows, frames) = (Rows { arrivals: [0, 1], tracks: [[0, 2, 2, 2]] }, each(0..5))
   expect (approve(shot_of(axes, fps: 1, holds: [(1, frames)]), rows) is not none) == (frames == 2)
 }
+
+test "a position with more places than the rows are written with is rejected" {
+  shot =
+    shot_of([Axis { name: "track", max_speed: 99, max_acceleration: 99, keys: [0, -20] }], fps: 1)
+  (middle, places) = (each(-10, -11), each(8, 9))
+  rows = Rows { arrivals: [0, 2], tracks: [[0, middle, -20]], places }
+  expect (approve(shot, rows) is not none) == (middle == -10 or places == 9)
+}

@@ -15,6 +15,20 @@ pub type Position = Int where -max_ticks <= it <= max_ticks
 pub type Limit = Int where 1 <= it <= max_ticks
 pub type Frame = Int where 0 <= it <= max_frame
 
+// How many decimal places the rows are written with. The last of nine counts ticks.
+pub const max_places = 9
+pub type Places = Int where 0 <= it <= max_places
+
+// Returns how many ticks the last of the places counts.
+pub fn grain(places: Places) -> Int {
+  claim result * pow10(places) == 1_000_000_000
+
+  10.pow(max_places - places)
+}
+
+// Such a position can be written with that many places, and lose nothing.
+pub fn fits(position: Position, places: Places) -> Bool { position % grain(places) == 0 }
+
 pub type Thousandths = Decimal(3)
 pub type FrameRate = Thousandths where 0 < it <= 1_000_000
 
