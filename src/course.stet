@@ -4,7 +4,7 @@ import ./cells { Cap, Cell, Motor }
 import ./leg { Leg, fastest_under }
 import ./path { Segment }
 import ./search { nearest }
-import ./shot { Axis, Shot, max_frame }
+import ./shot { Axis, Places, Shot, grain, max_frame, max_places }
 
 pub data Course {
   segments: List<Segment>,
@@ -24,22 +24,23 @@ const refinements = 3
 const headroom = 1e-6
 
 // Returns how many ticks a row can be from the true path: half a tick, a rounding error in the
-// position, and the distance that's covered in a rounding error of the time. It mustn't depend on
-// the marks, or frames that were offered could stop working once they're asked for.
-fn row_error(travel: F64, speed: F64, acceleration: F64) -> F64 {
+// position, the distance that's covered in a rounding error of the time, and what rounding those
+// ticks to `places` adds. It mustn't depend on the marks, or frames that were offered could stop
+// working once they're asked for.
+fn row_error(travel: F64, speed: F64, acceleration: F64, places: Places) -> F64 {
   if travel == 0.0 { return 0.0 }
   top_speed = min(speed, (2.0 * acceleration * travel).sqrt())
-  0.5 + F64.epsilon() * (32.0 * travel + 4.0 * F64(max_frame) * top_speed)
+  0.5 + F64.epsilon() * (32.0 * travel + 4.0 * F64(max_frame) * top_speed) + F64(grain(places) / 2)
 }
 
 // Returns the limits to plan with. They're a little under the real ones, so that the rows keep
 // within those even after they've been rounded.
-fn motor_of(axis: Axis, fps: F64) -> Motor {
+fn motor_of(axis: Axis, fps: F64, places: Places) -> Motor {
   speed = F64(axis.max_speed) / fps
   acceleration = F64(axis.max_acceleration) / (fps * fps)
 
   // A step is the difference of two positions, and a change of step counts four.
-  error = row_error(F64(axis.travel()), speed, acceleration)
+  error = row_error(F64(axis.travel()), speed, acceleration, places)
   if 2.0 * error > speed / 2.0 or 4.0 * error > acceleration / 2.0 {
     fail LimitTooFine { axis: axis.name }
   }
@@ -50,8 +51,9 @@ fn motor_of(axis: Axis, fps: F64) -> Motor {
   }
 }
 
-pub fn Course.new(shot: Shot) -> Course {
-  motors = shot.axes.map(axis => motor_of(axis, shot.frames_per_second()))
+// It leaves room in the limits for the rows to be rounded to `places`.
+pub fn Course.new(shot: Shot, places: Places = max_places) -> Course {
+  motors = shot.axes.map(axis => motor_of(axis, shot.frames_per_second(), places))
   segments = path.fit(shot)
   var course = assemble(shot, segments, segments.map(segment => cells.cut(segment, motors)))
   for _ in 0..refinements { course = refined(shot, course, motors) }

@@ -4,7 +4,7 @@ import io
 import system
 import ./course { LimitTooFine }
 import ./cues
-import ./planner
+import ./planner { KeyTooFine }
 import ./report
 import ./sheet
 import ./shot { Shot, max_frame }
@@ -117,6 +117,8 @@ fn run(options: Options) {
   outcome = planner.plan(asked) catch e {
     fail Failure.bad_input(match e {
       TooLong(_) => "the move would run past frame {max_frame}"
+      KeyTooFine(fine) =>
+        "{asked.label(fine.key)}: \"{fine.axis}\" has more decimal places than the rows"
       LimitTooFine(fine) =>
         "axis \"{fine.axis}\": a limit is too small for the rows' precision at this frame rate"
     })

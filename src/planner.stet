@@ -5,7 +5,7 @@ import ./safety { SafeMove }
 import ./sampling
 import ./schedule
 import ./sharing
-import ./shot { Shot, is_offer_for, max_frame }
+import ./shot { Places, Shot, fits, is_offer_for, max_frame, max_places }
 import ./stretches { Stretch }
 import ./timing { TooLong }
 
@@ -13,9 +13,19 @@ pub type Outcome =
   | ready(SafeMove, List<Stretch>)
   | too_soon(offer: SafeMove)  // a move for the same shot, with some of its marks later
 
-pub fn plan(shot: Shot) -> Outcome {
+// No row can be exactly on this axis's position at the key.
+pub data KeyTooFine { key: Size, axis: Text }
+
+pub fn plan(shot: Shot, places: Places = max_places) -> Outcome {
   // A move is for the very shot that was asked for, with its own limits and marks.
   claim if succeeds and result is :ready(move, _) { move.shot == shot }
+
+  // Its rows were checked with the places that were asked for, and so were an offer's.
+  claim if succeeds {
+    match result {
+      :ready(move, _) | :too_soon(move) => move.rows.places == places
+    }
+  }
 
   // The stretches cover the whole move, with no gap or overlap.
   claim if succeeds and result is :ready(move, found) { stretches.cover(found, move.last_frame()) }
@@ -30,7 +40,35 @@ pub fn plan(shot: Shot) -> Outcome {
   // A refusal comes with a safe move that differs only in having some marks later.
   claim if succeeds and result is :too_soon(offer) { is_offer_for(shot, offer.shot) }
 
-  course = Course(shot)
+  // Some row has to be exactly on each of these keys.
+  refuse_fine_keys(shot, places, key => shot.is_timed(key) or key == shot.keys.size - 1)
+
+  // The move is the one for nine places, unless rounding that one breaks a rule. Leaving room for
+  // the rounding is sure to keep the limits, but it's slower.
+  usual = attempt(shot, Course(shot), places)
+  if usual is some(outcome) and (outcome is :ready(_, _) or places == max_places) { return outcome }
+
+  // Even a safe offer waits for this, or numbers that were offered from here could be refused.
+  slower = attempt(shot, Course(shot, places), places) catch e { return usual else fail e }
+  if slower is some(outcome) and outcome is :ready(_, _) { return outcome }
+  if (usual else slower) is some(offer) { return offer }
+
+  // The rounded rows may miss a key that they can't be on, or go beyond it.
+  refuse_fine_keys(shot, places, _ => true)
+  panic("the planned move failed its safety check")
+}
+
+fn refuse_fine_keys(shot: Shot, places: Places, counts: fn(Int) -> Bool) {
+  for key in 0..shot.keys.size {
+    if counts(key)
+        and shot.axes.first_where(axis => not fits(axis.keys[key], places)) is some(axis) {
+      fail KeyTooFine { key, axis: axis.name }
+    }
+  }
+}
+
+// Returns none if the rows fail their check, once they're rounded to `places`.
+fn attempt(shot: Shot, course: Course, places: Places) -> Outcome? {
   beats = schedule.workable_beats(shot, course)
   var keys = shot.keys
   for beat in beats[1..] {
@@ -46,9 +84,7 @@ pub fn plan(shot: Shot) -> Outcome {
   timings = pacing.timings(course, sharing.settle(course, beats))
   if timings.sum(timing => timing.frames) > max_frame { fail TooLong {} }
 
-  move = safety.approve(workable, sampling.sample(workable, course, timings))
-    else panic("the planned move failed its safety check")
-
+  move = try safety.approve(workable, sampling.sample(workable, course, timings, places))
   if move.shot.keys != shot.keys { return :too_soon(move) }
   :ready(move, stretches.find(shot, course, timings))
 }

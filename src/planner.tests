@@ -1,5 +1,6 @@
 import random
 import ./cells { Bound }
+import ./course { LimitTooFine }
 import ./path { Cubic }
 import ./search { nearest }
 import ./samples {
@@ -322,4 +323,52 @@ test "keys that nearly touch are passed at speed, late in a very long leg" {
   keys = [0.0, 4673925.244662651, 4673925.2447250215, 4673925.244728795, 9965200.25008386]
   axis = axis_of("track", 1e9, 6.640657045, keys)
   expect plan(shot_of([axis], [(2, 3910420), (4, 3910420)])) is :too_soon(_)
+}
+
+fn slide(keys: [F64], marks: [(Int, Frame)] = [], holds: [(Int, Frame)] = []) -> Shot {
+  shot_of([axis_of("track", 1.5, 1.0, keys)], marks, holds: holds)
+}
+
+test "a move with time to spare is the one for nine places, rounded" {
+  (shot, places) = (slide([0.0, 1.1, -3.5], [(1, 100), (2, 400)]), each(4..9))
+  :ready(move, _) = plan(shot, places) else panic("it has time to spare")
+  exact = move_for(shot).rows.tracks[0]
+  expect move.rows.tracks[0].size == exact.size
+  for frame, position in move.rows.tracks[0] {
+    expect 2 * (position - exact[frame]).abs() <= 10.pow(9 - places)
+  }
+}
+
+test "a move that rounding would take over a limit is slowed" {
+  // Four places use up 0.0002 * 24² = 0.1152 m/s², so 1.1 m takes 2√(1.1 / 0.8848) s = 53.5 frames.
+  (places, last_frame) = each((9, 51), (6, 51), (4, 54))
+  expect plan(slide([0.0, 1.1]), places) is :ready(move, _) and move.last_frame() == last_frame
+}
+
+test "a mark that rounding would take over a limit is refused with a frame that works" {
+  expect plan(slide([0.0, 1.1], [(1, 51)])) is :ready(_, _)
+  :too_soon(offer) = plan(slide([0.0, 1.1], [(1, each(40, 51))]), 4) else panic("it was accepted")
+  expect offer.shot.keys[1].frame == 54
+  expect plan(offer.shot, 4) is :ready(move, _) and move.rows == offer.rows
+}
+
+test "places that are too few for a limit are refused, unless the rounded rows keep it anyway" {
+  expect plan(slide([0.0, 1.0]), each(0..=3)) fails LimitTooFine { axis: "track" }
+  expect plan(slide([0.0, 0.01], [(1, 240)]), 3) is :ready(_, _)
+  expect plan(slide([0.0, 0.001], [(1, 0)]), 3) is :too_soon(_)
+}
+
+test "a key that a row has to be on is refused if it has too many places" {
+  keys = [0.0, 0.50001, 1.00001, 2.0]
+  expect plan(slide(keys, [(2, 90)]), 4) fails KeyTooFine { key: 2, axis: "track" }
+  expect plan(slide(keys, holds: [(2, 0)]), 4) fails KeyTooFine { key: 2, axis: "track" }
+  expect plan(slide(keys[1..]), 4) fails KeyTooFine { key: 0, axis: "track" }
+  expect plan(slide(keys[..3]), 4) fails KeyTooFine { key: 2, axis: "track" }
+  expect plan(slide(keys, [(2, 90)]), 5) is :ready(_, _)
+}
+
+test "any other key may have more places, unless a rounded row would go beyond it" {
+  expect plan(slide([0.0, 0.50001, 1.00001, 2.0]), 4) is :ready(_, _)
+  expect plan(slide([0.0, 1.00001, 0.0], [(2, 2000)]), 4) is :ready(_, _)
+  expect plan(slide([0.0, 0.99999, 0.0], [(2, 2000)]), 4) fails KeyTooFine { key: 1, axis: "track" }
 }

@@ -2,7 +2,7 @@
 import ./course { Course }
 import ./path { Cubic }
 import ./safety { Rows }
-import ./shot { Axis, Position, Shot }
+import ./shot { Axis, Places, Position, Shot, fits, grain, max_places }
 import ./timing { Timing, total_frames }
 
 spec fn has_rows(tracks: [List<Position>], shot: Shot, count: Int) -> Bool {
@@ -10,10 +10,11 @@ spec fn has_rows(tracks: [List<Position>], shot: Shot, count: Int) -> Bool {
 }
 
 // Each timing has to start where the one before it ends, and together they cover all the keys.
-pub fn sample(shot: Shot, course: Course, timings: [Timing]) -> Rows {
+pub fn sample(shot: Shot, course: Course, timings: [Timing], places: Places) -> Rows {
+  claim result.places == places
   claim every track in result.tracks { track.size == total_frames(timings) + 1 }
 
-  var rows = Rows { arrivals: [], tracks: shot.axes.map(_ => List<Position>()) }
+  var rows = Rows { arrivals: [], tracks: shot.axes.map(_ => List<Position>()), places }
   for index, timing in timings {
     invariant has_rows(rows.tracks, shot, total_frames(timings[..index]))
 
@@ -27,8 +28,27 @@ pub fn sample(shot: Shot, course: Course, timings: [Timing]) -> Rows {
   }
 
   add_key_row(edit rows, shot, shot.keys.size - 1)
+  if places < max_places {
+    for edit track in rows.tracks {
+      for edit position in track { position = rounded(position, places) }
+    }
+  }
+
   rows
 }
+
+fn rounded(position: Position, places: Places) -> Position {
+  // It's the nearest number that has that many places.
+  claim fits(result, places) and 2 * (result - position).abs() <= grain(places)
+
+  grains = position.mul_div(1, grain(places), :half_up) else panic("it's no larger than it was")
+  grains * grain(places)
+}
+
+expect rounded(1_249_999_999, 1) == 1_200_000_000
+expect rounded(-1_250_000_001, 1) == -1_300_000_000
+expect rounded(-499_999_999, 0) == 0
+expect rounded(999_999_999_999_999_999, each(0..9)) == 1_000_000_000_000_000_000
 
 fn add_key_row(edit rows: Rows, shot: Shot, key: Int) {
   for index, axis in shot.axes { rows.tracks[index].push(axis.keys[key]) }
