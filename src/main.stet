@@ -1,4 +1,4 @@
-// crane SHOT [--out FILE] [--cues]
+// crane SHOT [--out FILE] [--cues] [--places N]
 import cli
 import io
 import system
@@ -7,7 +7,7 @@ import ./cues
 import ./planner { KeyTooFine }
 import ./report
 import ./sheet
-import ./shot { Shot, max_frame }
+import ./shot { Places, Shot, max_frame, max_places }
 import ./shot_file { InvalidShot }
 import ./timing { TooLong }
 
@@ -17,9 +17,13 @@ data Options {
   shot: cli.FileOrDash,  // the shot, as JSON, or - for standard input
   out: cli.File?,        // write the rows to this file, and not to standard output
   cues: Bool,            // print when the crane gets to each key and leaves it, and not the rows
+  // round the rows to N decimal places
+  places: Places = max_places,
 }
 
-Options is cli.Cli { shot as "SHOT", out as "-o --out FILE", cues as "--cues" }
+Options is cli.Cli {
+  shot as "SHOT", out as "-o --out FILE", cues as "--cues", places as "--places N"
+}
 
 type Failure = bad_input(Text) | too_soon(Text) | write_failed(Text)
 
@@ -69,18 +73,28 @@ claim before cues.print(move) {
 
 claim before sheet.write(_, _) { not cues.print called }
 
+// Rows, cues and offers are all for a move that was checked with the command line's places.
+claim before planner.plan(_, places) {
+  any cli.read<Options>(_, _, _, _, _) returned options { places == options.places }
+}
+
+claim before sheet.write(move, _) {
+  any cli.read<Options>(_, _, _, _, _) returned options { move.rows.places == options.places }
+}
+
 // The report is about the move that was written, with the stretches that were planned for it.
 claim before report.summary(move, found) {
   (sheet.write(move: move) returned _ or cues.print(move) returned _)
-    and any planner.plan(_) returned outcome {
+    and any planner.plan(_, _) returned outcome {
       outcome is :ready(ready, planned) and ready == move and planned == found
     }
 }
 
 // A refusal is about the shot that was read, and its frames are those of a safe move.
 claim before report.refusal(asked, offer) {
-  was_read(asked)
-    and any planner.plan(_) returned outcome { outcome is :too_soon(move) and move.shot == offer }
+  was_read(asked) and any planner.plan(_, _) returned outcome {
+    outcome is :too_soon(move) and move.shot == offer
+  }
 }
 
 claim never uses files except [files.read, io.save_or_print]
@@ -114,13 +128,13 @@ fn run(options: Options) {
     })
   }
 
-  outcome = planner.plan(asked) catch e {
+  outcome = planner.plan(asked, options.places) catch e {
+    hint = if options.places < max_places { ", with --places {options.places}" } else { "" }
     fail Failure.bad_input(match e {
       TooLong(_) => "the move would run past frame {max_frame}"
       KeyTooFine(fine) =>
-        "{asked.label(fine.key)}: \"{fine.axis}\" has more decimal places than the rows"
-      LimitTooFine(fine) =>
-        "axis \"{fine.axis}\": a limit is too small for the rows' precision at this frame rate"
+        "{asked.label(fine.key)}: \"{fine.axis}\" has more decimal places than the rows{hint}"
+      LimitTooFine(fine) => "axis \"{fine.axis}\": a limit is too small for the rows' precision at this frame rate{hint}"
     })
   }
 

@@ -22,6 +22,9 @@ shot="$(dirname "$0")/../examples/reveal.json"
 expect_exit 0 "$PROGRAM" "$shot" --out rows.csv
 expect_text rows.csv '72,2.000000000,0.000000000,10.000000000'
 
+expect_exit 0 "$PROGRAM" "$shot" --places 4
+expect_text out '72,2.0000,0.0000,10.0000'
+
 sed 's/"frame": 72/"frame": 40/' "$shot" > soon.json
 expect_exit 1 "$PROGRAM" soon.json
 expect_text err 'key 2 "door" comes too soon at frame 40; frame 51 would work'
@@ -41,3 +44,4 @@ expect_text err 'no such file or folder'
 
 expect_exit 0 "$PROGRAM" --help
 expect_text out usage
+expect_text out '--places N'
