@@ -1,7 +1,7 @@
 import random
 import ./planner
-import ./samples { axis_of, crowded_shot, shot_of, with_random_beats }
-import ./shot { Frame }
+import ./samples { axis_of, crowded_shot, shot_of, with_places, with_random_beats }
+import ./shot { Frame, Places }
 
 fn arrivals_for(keys: [F64], marks: [(Int, Frame)]) -> List<Int> {
   shot = shot_of([axis_of("track", 9.0, 1.0, keys)], marks, fps: 10)
@@ -32,8 +32,17 @@ test "a key that repeats a held one is reached when the hold ends" {
 
 test "on a track that only goes forward, the cues can be read off the rows" (seed: u32) {
   var rng = random.new(seed)
-  drawn = crowded_shot(edit rng)
-  move = match planner.plan(with_random_beats(edit rng, drawn)) {
+  check_cues(edit rng, 9)
+}
+
+test "and so they can with fewer places" (seed: u32) {
+  var rng = random.new(seed)
+  check_cues(edit rng, 4)
+}
+
+fn check_cues(edit rng: random.Rng, places: Places) {
+  drawn = with_places(crowded_shot(edit rng), places)
+  move = match planner.plan(with_random_beats(edit rng, drawn), places) {
     :ready(move, _) | :too_soon(move) => move
   }
 

@@ -6,7 +6,7 @@ import ./search { nearest }
 import ./samples {
   any_kind_of_shot, axis_of, coarse_shot, near_miss_shot, noisy_shot, random_shot, shot_of,
 }
-import ./samples { crowded_shot, ticks, with_random_beats, with_random_marks }
+import ./samples { crowded_shot, ticks, with_places, with_random_beats, with_random_marks }
 import ./shot { Axis, Frame, Key }
 import ./timing { TooLong }
 
@@ -371,4 +371,22 @@ test "any other key may have more places, unless a rounded row would go beyond i
   expect plan(slide([0.0, 0.50001, 1.00001, 2.0]), 4) is :ready(_, _)
   expect plan(slide([0.0, 1.00001, 0.0], [(2, 2000)]), 4) is :ready(_, _)
   expect plan(slide([0.0, 0.99999, 0.0], [(2, 2000)]), 4) fails KeyTooFine { key: 1, axis: "track" }
+}
+
+test "with any places that the keys fit, marks are met or their offers are" (seed: u32) {
+  set_time_limit(120s)
+  var rng = random.new(seed)
+  places: Places = rng.between(0, 8)
+  drawn = with_places(any_kind_of_shot(edit rng), places)
+  outcome = plan(with_random_beats(edit rng, drawn), places) catch LimitTooFine(fine) {
+    // This is only for a motor that can change its step by about four of the last place, or less.
+    axis = drawn.axes.first_where(axis => axis.name == fine.axis) else panic("it's the shot's")
+    (fps, last_place) = (drawn.frames_per_second(), 10.0.powi(9 - places))
+    expect F64(axis.max_acceleration) / (fps * fps) < 4.5 * last_place + 1e-13 * F64(axis.travel())
+      or F64(axis.max_speed) / fps < 2.5 * last_place
+    return
+  }
+
+  :too_soon(offer) = outcome else return
+  expect plan(offer.shot, places) is :ready(move, _) and move.rows == offer.rows
 }

@@ -1,7 +1,7 @@
 // Shots for the tests of every module.
 import random
 import ./planner
-import ./shot { Axis, Frame, FrameRate, Key, Position, Shot }
+import ./shot { Axis, Frame, FrameRate, Key, Places, Position, Shot }
 
 pub fn ticks(units: F64) -> Int { (units * 1e9).round().to_int() else panic("it's in range") }
 
@@ -135,6 +135,16 @@ pub fn any_kind_of_shot(edit rng: random.Rng) -> Shot {
     3 => crowded_shot(edit rng)
     else => random_shot(edit rng)
   }
+}
+
+// Cuts every key down to that many places.
+pub fn with_places(shot: Shot, places: Places) -> Shot {
+  var axes = shot.axes
+  for edit axis in axes {
+    for edit key in axis.keys { key -= key % 10.pow(9 - places) }
+  }
+
+  Shot { ..shot, axes }
 }
 
 // Marks some keys at about the frames of the quickest move, so that many are only just possible.

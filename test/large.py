@@ -8,8 +8,10 @@ import subprocess
 from decimal import Decimal
 
 
-def run(shot):
+def run(shot, places=9):
     command = [os.environ["PROGRAM"], "-", "--out", "rows.csv", "--cues"]
+    if places != 9:
+        command += ["--places", str(places)]
     return subprocess.run(command, input=json.dumps(shot), capture_output=True, text=True)
 
 
@@ -34,8 +36,8 @@ def check_cues(shot, sheet):
     return cues
 
 
-def check_rows(shot):
-    result = run(shot)
+def check_rows(shot, places=9):
+    result = run(shot, places)
     assert result.returncode == 0, result.stderr
     with open("rows.csv") as file:
         header, *rows = (line.rstrip("\n").split(",") for line in file)
@@ -49,6 +51,8 @@ def check_rows(shot):
     fps = exact(shot["fps"])
     for column, axis in enumerate(shot["axes"], 1):
         track = [Decimal(row[column]) for row in rows]
+        assert all(len(row[column].partition(".")[2]) == places for row in rows)
+        assert not any(at.is_zero() and at.is_signed() for at in track)
         steps = [0] + [after - before for before, after in zip(track, track[1:])] + [0]
         changes = [after - before for before, after in zip(steps, steps[1:])]
         assert max(map(abs, steps)) * fps <= exact(axis["max_speed"])
@@ -58,14 +62,14 @@ def check_rows(shot):
                 assert set(track[arrives:leaves + 1]) == {exact(key["at"][axis["name"]])}
 
 
-def check_refused_then_accepted(shot):
-    result = run(shot)
+def check_refused_then_accepted(shot, places=9):
+    result = run(shot, places)
     assert result.returncode == 1, result.stderr
     for key, frame in re.findall(r"key (\d+) .*; frame (\d+) would work", result.stderr):
         shot["keys"][int(key) - 1]["frame"] = int(frame)
     for key, frames in re.findall(r"key (\d+) .*; (\d+) frames would work", result.stderr):
         shot["keys"][int(key) - 1]["takes"] = int(frames)
-    check_rows(shot)
+    check_rows(shot, places)
 
 
 def winding_shot(key_count):
@@ -115,6 +119,18 @@ def test_a_thousand_beats():
     check_refused_then_accepted(shot)
 
 
+def test_a_thousand_keys_in_motor_steps():
+    shot = winding_shot(1000)
+    for axis in shot["axes"]:
+        axis.update(max_speed=15000, max_acceleration=10000)
+    for key in shot["keys"]:
+        key["at"] = {name: round(10000 * at) for name, at in key["at"].items()}
+    check_rows(shot, 0)
+    for index, key in enumerate(shot["keys"]):
+        key["frame"] = 40 * index
+    check_refused_then_accepted(shot, 0)
+
+
 def test_a_takes_on_every_frame():
     keys = [{"at": {"track": round(0.2 * (frame / 24) ** 2, 9)}, "takes": 1} for frame in range(200)]
     del keys[0]["takes"]
@@ -147,10 +163,16 @@ def test_the_longest_move():
         assert sum(1 for _ in file) == 10_000_002
     os.remove("rows.csv")
 
+    shot["keys"].append(shot["keys"][0])
+    result = run(shot, 6)
+    assert result.returncode == 2 and "past frame 10000000" in result.stderr
+    assert not os.path.exists("rows.csv")
+
 
 test_a_thousand_keys()
 test_a_thousand_keys_with_noise()
 test_a_thousand_beats()
+test_a_thousand_keys_in_motor_steps()
 test_a_takes_on_every_frame()
 test_a_mark_on_every_frame()
 test_the_longest_move()
