@@ -15,10 +15,9 @@ import ./timing { TooLong }
 // axis's position on each frame as CSV, and says on standard error what holds back each stretch.
 data Options {
   shot: cli.FileOrDash,  // the shot, as JSON, or - for standard input
-  out: cli.File?,        // write the rows to this file, and not to standard output
-  cues: Bool,            // print when the crane gets to each key and leaves it, and not the rows
-  // round the rows to N decimal places
-  places: Places = max_places,
+  out: cli.File?,  // write the rows to this file, and not to standard output
+  cues: Bool,  // print when the crane gets to each key and leaves it, and not the rows
+  places: Places = max_places,  // round the rows to N decimal places
 }
 
 Options is cli.Cli {
@@ -129,13 +128,16 @@ fn run(options: Options) {
   }
 
   outcome = planner.plan(asked, options.places) catch e {
-    hint = if options.places < max_places { ", with --places {options.places}" } else { "" }
-    fail Failure.bad_input(match e {
-      TooLong(_) => "the move would run past frame {max_frame}"
+    reason = match e {
+      TooLong(_) => fail Failure.bad_input("the move would run past frame {max_frame}")
       KeyTooFine(fine) =>
-        "{asked.label(fine.key)}: \"{fine.axis}\" has more decimal places than the rows{hint}"
-      LimitTooFine(fine) => "axis \"{fine.axis}\": a limit is too small for the rows' precision at this frame rate{hint}"
-    })
+        "{asked.label(fine.key)}: \"{fine.axis}\" has more decimal places than the rows"
+      LimitTooFine(fine) =>
+        "axis \"{fine.axis}\": a limit is too small for the rows' precision at this frame rate"
+    }
+
+    hint = if options.places < max_places { ", with --places {options.places}" } else { "" }
+    fail Failure.bad_input("{reason}{hint}")
   }
 
   match outcome {
