@@ -93,6 +93,14 @@ expect position_text(-4_000_000_000, 0) == "-4"
 expect position_text(0, 2) == "0.00"
 expect position_text(-1_123_456_789, 9) == "-1.123456789"
 
+// The motor is sent the very position that was checked: its digits drop nothing.
+pub proof fn nothing_is_lost_in_writing(move: SafeMove, index: Size, frame: Size) {
+  require index < move.rows.tracks.size, frame < move.rows.tracks[index].size
+
+  spec position = move.rows.tracks[index][frame]
+  claim position / grain(move.rows.places) * 1_000_000_000 == position * pow10(move.rows.places)
+}
+
 // Whoever splits the rows into lines and cells finds exactly one line for each frame, in order,
 // with that frame's number and each axis's position. Nothing follows the last line's end.
 pub proof fn rows_read_back(tracks: [List<Position>], places: Places, frames: Size) {
