@@ -49,6 +49,29 @@ and `takes`, and never changes a hold.
 It exits with 0 for a move, 1 for a mark that comes too soon, 2 for input that it can't use, and 3
 if the rows or the cue sheet couldn't be written.
 
+### Fewer decimal places
+
+Positions have nine decimal places. `--places N` rounds them to N, from 0 to 9, and can go with
+`--out` and `--cues`. With 0 there's no point, which suits a shot that's given in motor steps.
+
+    $ tmp/main examples/reveal.json --places 4
+    frame,track,boom,pan
+    0,0.0000,-5.0000,0.0000
+    1,0.0004,-4.9990,0.0019
+    ...
+
+The rounded rows are what the motors get, so they have to keep the limits and hit the marks.
+
+- If the usual move does so once it's rounded, that's what is written.
+- If not, it's planned again with room for the rounding. It may then end later, or a mark may come
+  too soon. The move above ends on frame 193, and not 192. Use the same `--places` for the cue sheet
+  as for the rows.
+- If the rounding could use up half of what a limit allows in a frame, there's no such room, and the
+  shot is bad input. At 24 fps, an acceleration of 1 needs four places.
+- The first key, the last and each timed one can't have more than N places, since a row has to be
+  exactly on them. Another key can, unless the rounded rows would miss it or go beyond it. The
+  message names a key to round in the shot.
+
 ## The shot
 
 ```json
@@ -116,10 +139,12 @@ their lengths, and src/pacing.stet picks among the speeds. All of that works in 
 proposes rows, which src/safety.stet then checks in exact integers.
 
 A shot with 1,000 marks and six axes takes about 2 seconds and 250 MB, and both grow with the keys.
+With `--places` it may be planned twice, which takes twice as long.
 
 ## What's proved, checked and tested
 
-**Checked on every run,** exactly, on the rounded positions:
+**Checked on every run,** exactly, on the positions as they're rounded for writing:
+- No position has more places than were asked for.
 - From frame to frame, no axis exceeds its speed or acceleration limit, counting the start from rest
   and the stop at the end.
 - Every axis has one position for each frame, starts on the first key and ends on the last.
@@ -139,16 +164,19 @@ A shot with 1,000 marks and six axes takes about 2 seconds and 250 MB, and both 
   the frame rate, limits, keys, marks and holds of the input that you named. If both are written,
   they're of the same move.
 - Rows on standard output are the header, then exactly one line for each frame, in order, with its
-  number and each axis's checked position.
+  number and each axis's checked position. That has exactly the places that the command line asks
+  for, with nothing dropped, and a zero has no minus sign.
 - The cue sheet is its header, then one line for each key, in order. A timed key's cue is its
   checked arrival and the end of its hold. Any other's is its checked arrival, or the first of the
   rows just before that which are already on it, but never before the crane leaves the key before.
-- A refusal comes with a move that passed the check with the same positions, limits, holds and frame
-  rate. It keeps every mark, adds none and raises at least one number. It lowers none, given the
-  check on the search. Each raised mark is named with its new number, and no rows or cues are
-  written.
+- A refusal comes with a move that passed the check with the same positions, limits, holds, frame
+  rate and places. It keeps every mark, adds none and raises at least one number. It lowers none,
+  given the check on the search. Each raised mark is named with its new number, and no rows or cues
+  are written.
 - Once the command line is accepted, it exits with 0 just when it has written the rows or cues that
   were asked for, and with 1 just when it has refused a mark.
+- Rounding a position to fewer places gives the nearest such number. That the rows are the
+  nine-place ones rounded, where those keep the rules, is only tested.
 - No move or offer runs past frame 10,000,000.
 - Shots with the same axes and positions are fitted with the very same curves, whatever their marks
   and holds.
@@ -163,11 +191,14 @@ A shot with 1,000 marks and six axes takes about 2 seconds and 250 MB, and both 
   small, for the frame rate, that rounding to nine places uses up part of it. An acceleration of
   0.01 loses 0.6% at 240 fps, and 12% at 1,000 fps. It can also lose where keys nearly touch and a
   nearly still axis is so weak that it sets the pace. The worst of 6,000 drawn shots lost 8%.
+  A move that's planned again for `--places` loses up to 41%: at 24 fps and an acceleration of 1,
+  that's 6% with four places and 0.06% with six.
 - That marks which can be met aren't refused, however the frames have to be shared, and that the
   numbers in a refusal are accepted when you ask for them.
 - That a lone mark is offered the least number that works. If the only numbers that let the other
   marks stay are a narrow band, over 64 frames from both its earliest and its latest, the search can
-  step over them. The offer then moves several marks.
+  step over them. The offer then moves several marks. With `--places`, a lower number may also work,
+  if its rows happen to round well.
 - When each hold begins, and how the free ways share their frames.
 - That a key which isn't timed is cued on the very first row that has reached it, and how a cue
   is turned into a line of CSV.
