@@ -78,8 +78,9 @@
 - A mark that comes too soon is bad input, and gets no offer, if the offer's move would run past
   frame 10,000,000.
 - A moving axis is refused if rounding its rows could use up half of what a limit allows in one
-  frame. At 24 fps, that's an acceleration under about 0.0000023, or more if it travels millions. Each
-  place fewer makes it about ten times that, but rows that keep the rules as they are aren't refused.
+  frame. At 24 fps, that's an acceleration under about 0.0000023, or more if it travels millions.
+  Each place fewer makes it about ten times that, but rows that keep the rules as they are aren't
+  refused.
 - An unknown field or axis in the shot is refused, as are two axes of one name, an axis named
   "frame" and an `--out` that's the shot itself, even by way of a link or of standard input.
 - `--out` is replaced whole or not at all.
