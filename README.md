@@ -143,71 +143,70 @@ With `--places` it may be planned twice, which takes twice as long.
 
 ## What's proved, checked and tested
 
-**Checked on every run,** exactly, on the positions as they're rounded for writing:
+**Checked on every run,** exactly, on the positions as they're rounded for writing. If a move fails,
+it isn't written.
 - No position has more places than were asked for.
 - From frame to frame, no axis exceeds its speed or acceleration limit, counting the start from rest
   and the stop at the end.
 - Every axis has one position for each frame, starts on the first key and ends on the last.
 - On a mark's frame, every axis is exactly on that mark. For a `takes`, that's exactly its number of
   frames after the crane left the timed key before.
-- Every axis is exactly on a held key from its arrival until the hold's frames have passed. The
-  steps into a hold and out of it are at most half of a frame's acceleration, as they are from rest.
+- Every axis is exactly on a held key for the whole hold, and moves as gently into it and out of it
+  as a motor that's at rest there.
 - The keys are approached in order, and on its way to a key no axis backs up or goes beyond it.
-- No key is skipped. If one is passed between two rows, those leave each axis time to go by way of
-  it at top speed, and it's beyond them by at most 3/16 of a frame's acceleration.
-- Each step of the search for frames that work moves a mark later.
+- No key is skipped. A key that isn't timed may fall between two rows, but every axis has a row
+  within half a frame's travel of it, at top speed.
+- No move or offer runs past frame 10,000,000.
+- An offer never lowers a `frame` or a `takes`.
 
 **Proved:**
-- The check of the rows accepts just the moves that keep those rules. So every axis has a row within
-  half a frame's travel of each of its keys, and no hold is cut short.
-- Rows and cues are only written for a move that passed that check for the shot that was read, with
-  the frame rate, limits, keys, marks and holds of the input that you named. If both are written,
-  they're of the same move.
+- The check of the rows accepts just the moves that keep its rules. It relies on the program's own
+  test of which keys are timed, and that test isn't proved.
+- Rows and cues are only written for a move that passed the check, with the frame rate, limits,
+  keys, marks and holds of the input that you named. If both are written, they're of the same move.
+  Reading each position and limit from its digits is only tested.
 - Rows on standard output are the header, then exactly one line for each frame, in order, with its
-  number and each axis's checked position. That has exactly the places that the command line asks
-  for, with nothing dropped, and a zero has no minus sign.
-- The cue sheet is its header, then one line for each key, in order. A timed key's cue is its
-  checked arrival and the end of its hold. Any other's is its checked arrival, or the first of the
-  rows just before that which are already on it, but never before the crane leaves the key before.
-- A refusal comes with a move that passed the check with the same positions, limits, holds, frame
-  rate and places. It keeps every mark, adds none and raises at least one number. It lowers none,
-  given the check on the search. Each raised mark is named with its new number, and no rows or cues
-  are written.
+  number and each axis's checked position. Each position has exactly the places that you asked for,
+  and a zero has no minus sign.
+- The cue sheet is its header, then one line for each key, in order. A timed key is cued on the
+  frames on which it was checked. No key is cued before the crane leaves the one before it.
+- A refusal's offer has passed the check, with the same positions, limits, holds, frame rate and
+  places. It keeps every mark, adds none and raises at least one. Each raised mark is named with its
+  new number, and no rows or cues are written.
 - Once the command line is accepted, it exits with 0 just when it has written the rows or cues that
-  were asked for, and with 1 just when it has refused a mark.
-- Rounding a position to fewer places gives the nearest such number. That the rows are the
-  nine-place ones rounded, where those keep the rules, is only tested.
-- No move or offer runs past frame 10,000,000.
-- Shots with the same axes and positions are fitted with the very same curves, whatever their marks
-  and holds.
-- An axis that really moves is fitted with the very same curves, whichever nearly still axes are in
-  the shot.
-- The stretches that the report is given cover the whole move, with no gap or overlap.
+  were asked for, and with 1 just when it has refused a mark and made an offer.
+- Marks and holds never change the curves that are fitted through the keys, and a nearly still axis
+  never changes the curves of the axes that really move. That the rows follow those curves is only
+  tested.
+- The report's stretches cover the whole move, with no gap or overlap.
 
 **Only tested:**
-- That the solver passes the checks. If it didn't, the program would stop and write nothing.
+- That the solver finds a move that passes the check. No proof says that any shot is accepted.
 - That the move is the quickest. It errs on the slow side, typically by under 0.1%, and is tested to
   be within 0.5% of a plain solver's, even where keys nearly touch. It loses more if a limit is so
   small, for the frame rate, that rounding to nine places uses up part of it. An acceleration of
   0.01 loses 0.6% at 240 fps, and 12% at 1,000 fps. It can also lose where keys nearly touch and a
   nearly still axis is so weak that it sets the pace. The worst of 6,000 drawn shots lost 8%.
-  A move that's planned again for `--places` loses up to 41%: at 24 fps and an acceleration of 1,
-  that's 6% with four places and 0.06% with six.
+  A move that's planned again for `--places` can take up to twice as long. At 24 fps, an
+  acceleration of 1 loses 6% with four places and 0.06% with six, and a top speed of 50 loses 92%
+  with `--places 0`.
+- That the rows for `--places` are the nine-place ones rounded, where those keep the rules. The
+  rounding itself is proved to give the nearest number.
 - That marks which can be met aren't refused, however the frames have to be shared, and that the
   numbers in a refusal are accepted when you ask for them.
 - That a lone mark is offered the least number that works. If the only numbers that let the other
   marks stay are a narrow band, over 64 frames from both its earliest and its latest, the search can
-  step over them. The offer then moves several marks. With `--places`, a lower number may also work,
-  if its rows happen to round well.
+  step over them. The offer then moves several marks. With `--places`, a much lower number may also
+  work.
 - When each hold begins, and how the free ways share their frames.
 - That a key which isn't timed is cued on the very first row that has reached it, and how a cue
   is turned into a line of CSV.
 - That the path is smooth, and keeps within the limits between frames.
-- That each row is a point on that path. The check looks at each axis alone, and only puts them all
-  on a key within the same frame, or at the same instant if it's a mark.
+- That each row is a point on that path. The check looks at each axis alone, so it only makes them
+  reach each key within the same frame. It doesn't keep them in step between keys.
 - That the crane stops where the other axes wait for a nearly still one, and that all the axes shape
   the path if all are nearly still.
-- Turning a number's digits into billionths, and refusing input that can't be used.
+- That input which can't be used is refused.
 - That an `--out` file holds what would have been printed, is replaced whole or not at all, and is
   never the shot itself.
 - The report's text, and which motor, mark or hold it names. It's compared with the rows on drawn
