@@ -449,3 +449,38 @@ test "places that are too few for a limit or a mark are bad input" with scenario
     expect read_file("old.csv") == "old"
   })
 }
+
+// Returns a shot on a track whose step can change by 3.47 thousandths in a frame.
+fn brisk_shot(keys: [F64], marks: [(Int, Frame)]) -> Shot {
+  shot_of([axis_of("track", 1.5, 2.0, keys)], marks)
+}
+
+test "a slow move goes straight through a key that has more places than its rows" with scenarios {
+  input = json_of(brisk_shot([0.0, 0.6667, 1.0], [(2, 120)]))
+  with_tool(() => {
+    ran = run_command("- --places 3 --cues --out rows.csv", input: input)
+    expect ran.exit_code == 0 and ran.stderr.contains("ends on frame 120,")
+    expect ran.stdout == "key,name,arrives,leaves\n1,,0,0\n2,,71,71\n3,,120,120\n"
+    saved = read_file("rows.csv") else panic("it was written")
+    expect saved.contains("\n70,0.653\n71,0.667\n72,0.680\n")
+  })
+}
+
+test "if rounding puts one axis past a key before another, it's cued once both have reached it"
+    with scenarios {
+  axes = [
+    axis_of("track", 1.5, 2.0, [0.0, 0.0667, 0.1]),
+    axis_of("boom", 1.5, 2.0, [0.0, 0.0333, 0.05]),
+  ]
+
+  input = json_of(shot_of(axes, [(2, 240)]))
+  with_tool(() => {
+    ran = run_command("- --places 3 --cues --out rows.csv", input: input)
+    expect ran.exit_code == 0 and ran.stderr.contains("ends on frame 240,")
+    expect ran.stdout == "key,name,arrives,leaves\n1,,0,0\n2,,143,143\n3,,240,240\n"
+    saved = read_file("rows.csv") else panic("it was written")
+    expect saved.contains("\n141,0.066,0.033\n142,0.067,0.033\n143,0.067,0.034\n")
+    expect saved.starts_with("frame,track,boom\n0,0.000,0.000\n")
+    expect saved.ends_with("\n240,0.100,0.050\n") and saved.lines().size == 242
+  })
+}
