@@ -1,6 +1,6 @@
 import random
 import ./planner
-import ./samples { axis_of, crowded_shot, shot_of, with_places, with_random_beats }
+import ./samples { axis_of, crowded_shot, shot_of, slow_slide, with_places, with_random_beats }
 import ./shot { Frame, Places }
 
 fn arrivals_for(keys: [F64], marks: [(Int, Frame)]) -> List<Int> {
@@ -54,6 +54,27 @@ fn check_cues(edit rng: random.Rng, places: Places) {
       expect track[cue.arrives..cue.leaves + 1].all(at => at == goal)
     } else {
       expect track.find_where(at => at >= goal) == cue.arrives
+    }
+  }
+}
+
+test "a key with more places than the rows is cued on the first that every axis has reached it by" (
+  seed: u32,
+) {
+  var rng = random.new(seed)
+  shot = slow_slide(edit rng)
+  move = match planner.plan(shot, 4) {
+    :ready(move, _) | :too_soon(move) => move
+  }
+
+  for key, cue in find(move) {
+    reached = List.filled_by(shot.axes.size, axis => {
+      move.rows.tracks[axis].find_where(at => at.abs() >= shot.axes[axis].keys[key].abs())
+        else panic("every key is reached")
+    })
+
+    if not shot.is_timed(key) {
+      expect cue.arrives == cue.leaves and cue.arrives == reached.max()
     }
   }
 }

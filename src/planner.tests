@@ -7,6 +7,7 @@ import ./samples {
   any_kind_of_shot, axis_of, coarse_shot, near_miss_shot, noisy_shot, random_shot, shot_of,
 }
 import ./samples { crowded_shot, ticks, with_places, with_random_beats, with_random_marks }
+import ./samples { slow_slide, with_places_where_needed }
 import ./shot { Axis, Frame, Key }
 import ./timing { TooLong }
 
@@ -378,7 +379,19 @@ test "with any places that the keys fit, marks are met or their offers are" (see
   var rng = random.new(seed)
   places: Places = rng.between(0, 8)
   drawn = with_places(any_kind_of_shot(edit rng), places)
-  outcome = plan(with_random_beats(edit rng, drawn), places) catch LimitTooFine(fine) {
+  check_places(with_random_beats(edit rng, drawn), places)
+}
+
+test "so they are if only keys that an axis goes straight through have more places" (seed: u32) {
+  set_time_limit(120s)
+  var rng = random.new(seed)
+  places: Places = rng.between(0, 8)
+  drawn = any_kind_of_shot(edit rng)
+  check_places(with_places_where_needed(with_random_beats(edit rng, drawn), places), places)
+}
+
+fn check_places(drawn: Shot, places: Places) {
+  outcome = plan(drawn, places) catch LimitTooFine(fine) {
     // This is only for a motor that can change its step by about four of the last place, or less.
     axis = drawn.axes.first_where(axis => axis.name == fine.axis) else panic("it's the shot's")
     (fps, last_place) = (drawn.frames_per_second(), 10.0.powi(9 - places))
@@ -389,4 +402,29 @@ test "with any places that the keys fit, marks are met or their offers are" (see
 
   :too_soon(offer) = outcome else return
   expect plan(offer.shot, places) is :ready(move, _) and move.rows == offer.rows
+}
+
+fn keeps_limits_at_24_fps(axis: Axis, track: [Int]) -> Bool {
+  padded = [track[0]] + track + [track[track.size - 1]]
+  steps = List.filled_by(padded.size - 1, at => padded[at + 1] - padded[at])
+  changes = List.filled_by(steps.size - 1, at => steps[at + 1] - steps[at])
+  steps.all(step => step.abs() * 24 <= axis.max_speed)
+    and changes.all(change => change.abs() * 24 * 24 <= axis.max_acceleration)
+}
+
+test "a slide gets its nine-place rows, rounded, whenever those keep the limits" (seed: u32) {
+  var rng = random.new(seed)
+  (shot, places) = (slow_slide(edit rng), rng.between(3, 5))
+  :ready(exact, _) = plan(shot) else return
+
+  unit = 10.pow(9 - places)
+  wanted = exact.rows.tracks.map(
+    track => track.map(at => at.sign() * ((at.abs() + unit / 2) / unit * unit))
+  )
+  for index, axis in shot.axes {
+    if not keeps_limits_at_24_fps(axis, wanted[index]) { return }
+  }
+
+  expect plan(shot, places) is :ready(move, _)
+    and move.rows.tracks.map(track => track.map(at => Int(at))) == wanted
 }

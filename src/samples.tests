@@ -147,6 +147,45 @@ pub fn with_places(shot: Shot, places: Places) -> Shot {
   Shot { ..shot, axes }
 }
 
+// Like `with_places`, but an untimed key keeps its places on an axis that goes straight through it.
+pub fn with_places_where_needed(shot: Shot, places: Places) -> Shot {
+  var axes = shot.axes
+  for edit axis in axes {
+    // Cutting one key can make the axis turn or stop at its neighbor.
+    for _ in shot.keys {
+      for key in 0..shot.keys.size {
+        is_straight = 0 < key < shot.keys.size - 1
+          and (axis.keys[key] - axis.keys[key - 1]).sign()
+              * (axis.keys[key + 1] - axis.keys[key]).sign()
+            == 1
+        if shot.is_timed(key) or not is_straight {
+          axis.keys[key] -= axis.keys[key] % 10.pow(9 - places)
+        }
+      }
+    }
+  }
+
+  Shot { ..shot, axes }
+}
+
+// Returns a slow shot in which no axis turns or stops. Only its two ends fit in three places, and
+// an axis may take many frames to move a thousandth.
+pub fn slow_slide(edit rng: random.Rng) -> Shot {
+  between = rng.between(1, 5)
+  var axes = List<Axis>()
+  for index in 0..rng.between(1, 3) {
+    end = rng.between(1, 10.pow(rng.between(1, 3))) * 1_000_000
+    way = if rng.chance(0.5) { 1 } else { -1 }
+    var keys = [0] + List.filled_by(between, _ => rng.between(1, end - 1)).sorted() + [end]
+    keys.dedup()
+    if keys.size < between + 2 { return slow_slide(edit rng) }
+    motor = axis_of("axis{index}", 1.5, if rng.chance(0.5) { 1.0 } else { 2.0 }, [])
+    axes.push(Axis { ..motor, keys: keys.map(key => way * key) })
+  }
+
+  shot_of(axes, [(between + 1, rng.between(600, 1500))])
+}
+
 // Marks some keys at about the frames of the quickest move, so that many are only just possible.
 pub fn with_random_marks(edit rng: random.Rng, shot: Shot) -> Shot {
   :ready(quickest, _) = planner.plan(shot) else panic("it has no marks yet")
