@@ -73,8 +73,8 @@
   each frame's top speed and two from its acceleration. Rule 6 counts those as used.
 - The report, the cues and the offers are for the rounded rows, even if `--cues` leaves those
   unwritten. So an offer is only sure to work with the same `--places`.
-- The first key, the last and each timed one must fit in the places. Any other key may have more,
-  unless the rounded rows would then miss it or go beyond it.
+- An axis goes straight on through a key if that's strictly between the keys on either side of it.
+  So it stops at a repeated key, even if it then goes on the same way.
 - A mark that comes too soon is bad input, and gets no offer, if the offer's move would run past
   frame 10,000,000.
 - A moving axis is refused if rounding its rows could use up half of what a limit allows in one

@@ -69,8 +69,10 @@ The rounded rows are what the motors get, so they have to keep the limits and hi
 - If the rounding could use up half of what a limit allows in a frame, there's no such room, and the
   shot is bad input. At 24 fps, an acceleration of 1 needs four places.
 - The first key, the last and each timed one can't have more than N places, since a row has to be
-  exactly on them. Another key can, unless the rounded rows would miss it or go beyond it. The
-  message names a key to round in the shot.
+  exactly on them. Nor can a key where an axis turns or stops, if its rows would then miss it or go
+  beyond it. The message names a key to round in the shot.
+- Any other key can have more places on an axis that goes straight on through it. Rounding may put
+  one axis past it some rows before another, and it's cued once they all have reached it.
 
 ## The shot
 
@@ -154,6 +156,8 @@ it isn't written.
 - Every axis is exactly on a held key for the whole hold, and moves as gently into it and out of it
   as a motor that's at rest there.
 - The keys are approached in order, and on its way to a key no axis backs up or goes beyond it.
+- The axes reach each key within the same frame. One that goes straight through an untimed key with
+  more places may get there sooner or later, but is then within half of the last place of it.
 - No key is skipped. A key that isn't timed may fall between two rows, but every axis has a row
   within half a frame's travel of it, at top speed.
 - No move or offer runs past frame 10,000,000.
@@ -161,7 +165,7 @@ it isn't written.
 
 **Proved:**
 - The check of the rows accepts just the moves that keep its rules. It relies on the program's own
-  test of which keys are timed, and that test isn't proved.
+  tests of which keys are timed and of which axes are in step, and those aren't proved.
 - Rows and cues are only written for a move that passed the check, with the frame rate, limits,
   keys, marks and holds of the input that you named. If both are written, they're of the same move.
   Reading each position and limit from its digits is only tested.
@@ -203,7 +207,7 @@ it isn't written.
   is turned into a line of CSV.
 - That the path is smooth, and keeps within the limits between frames.
 - That each row is a point on that path. The check looks at each axis alone, so it only makes them
-  reach each key within the same frame. It doesn't keep them in step between keys.
+  reach each key together. It doesn't keep them in step between keys.
 - That the crane stops where the other axes wait for a nearly still one, and that all the axes shape
   the path if all are nearly still.
 - That input which can't be used is refused.

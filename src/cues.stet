@@ -8,30 +8,32 @@ const header = "key,name,arrives,leaves\n"
 
 pub data Cue { arrives: Size, leaves: Size }
 
-spec fn has_row_on_key(move: SafeMove, key: Int, frame: Int) -> Bool {
-  every index, axis in move.shot.axes {
-    move.rows.tracks.get(index) is some(track)
-      and track.get(frame) is some(position)
-      and axis.keys.get(key) == position
-  }
+// An axis has reached a key from its checked arrival on, and on the rows just before that which are
+// already on the key.
+spec fn has_reached(move: SafeMove, index: Int, key: Int, frame: Int) -> Bool {
+  move.rows.axis_arrivals.get(index) is some(arrivals)
+    and arrivals.get(key) is some(arrival)
+    and move.rows.tracks.get(index) is some(track)
+    and move.shot.axes.get(index) is some(axis)
+    and every later in frame..arrival { track.get(later) == axis.keys.get(key) }
 }
 
-// A timed key's cue is its checked arrival and its hold. Any other's is its checked arrival, or the
-// first of the rows just before that which are already on it. The crane left the last key at
-// `left`.
+// A timed key's cue is its checked arrival and its hold. Any other's is the first frame on which
+// every axis has reached it. The crane left the last key at `left`.
 spec fn is_cue_for(move: SafeMove, key: Int, left: Int, cue: Cue) -> Bool {
   opaque
-  0 <= key < move.shot.keys.size and key < move.rows.arrivals.size and {
-    arrival = move.rows.arrivals[key]
-    left <= cue.arrives <= arrival
-      and cue.leaves == cue.arrives + (move.shot.keys[key].hold else 0)
-      and (every frame in cue.arrives..arrival { has_row_on_key(move, key, frame) })
-      and if move.shot.is_timed(key) {
-        cue.arrives == arrival
-      } else {
-        cue.arrives == left or not has_row_on_key(move, key, cue.arrives - 1)
-      }
-  }
+  0 <= key < move.shot.keys.size
+    and key < move.rows.arrivals.size
+    and left <= cue.arrives
+    and cue.leaves == cue.arrives + (move.shot.keys[key].hold else 0)
+    and if move.shot.is_timed(key) {
+      cue.arrives == move.rows.arrivals[key]
+    } else {
+      (every index in 0..move.shot.axes.size { has_reached(move, index, key, cue.arrives) })
+        and (cue.arrives == left or any index in 0..move.shot.axes.size {
+          not has_reached(move, index, key, cue.arrives - 1)
+        })
+    }
 }
 
 spec fn are_cues_for(move: SafeMove, all: [Cue]) -> Bool {
@@ -55,28 +57,46 @@ pub fn find(move: SafeMove) -> List<Cue> {
   found
 }
 
-fn cue_for(move: SafeMove, key: Size, left: Size) -> Cue {
-  require key < move.shot.keys.size, left <= move.rows.arrivals[key]
-  claim is_cue_for(move, key, left, result)
-  claim result.leaves <= move.rows.arrivals[key] + move.shot.keys[key].frames_held()
+// The last axis to reach the key gets there on `frame` or later.
+spec fn is_by_arrival(move: SafeMove, key: Int, frame: Int) -> Bool {
+  any arrivals in move.rows.axis_arrivals {
+    arrivals.get(key) is some(arrival) and frame <= arrival
+  }
+}
 
-  // The solver's arrival comes from floats, and the rows may be on the key before it.
-  var arrives = move.rows.arrivals[key]
-  if not move.shot.is_timed(key) {
-    while arrives > left and is_on_key(move, key, arrives - 1) { arrives -= 1 }
+fn cue_for(move: SafeMove, key: Size, left: Size) -> Cue {
+  require key < move.shot.keys.size
+  proved require is_by_arrival(move, key, left)
+  claim is_cue_for(move, key, left, result)
+  claim is_by_arrival(move, key, result.arrives)
+
+  arrives = if move.shot.is_timed(key) {
+    move.rows.arrivals[key]
+  } else {
+    first_frame_at(move, key, left)
   }
 
   Cue { arrives, leaves: arrives + move.shot.keys[key].frames_held() }
 }
 
-fn is_on_key(move: SafeMove, key: Int, frame: Int) -> Bool {
-  claim result == has_row_on_key(move, key, frame)
+// Returns the first frame from `left` on by which every axis has reached the key.
+fn first_frame_at(move: SafeMove, key: Size, left: Size) -> Size {
+  require key < move.shot.keys.size
+  claim result >= left
+  claim every index in 0..move.shot.axes.size { has_reached(move, index, key, result) }
+  claim result == left
+    or any index in 0..move.shot.axes.size { not has_reached(move, index, key, result - 1) }
+  claim result == left or is_by_arrival(move, key, result)
 
+  var arrives = left
   for index, axis in move.shot.axes {
-    if move.rows.tracks[index][frame] != axis.keys[key] { return false }
+    // The solver's arrival comes from floats, and the rows may be on the key before it.
+    var frame = move.rows.axis_arrivals[index][key]
+    while frame > arrives and move.rows.tracks[index][frame - 1] == axis.keys[key] { frame -= 1 }
+    arrives = max(arrives, frame)
   }
 
-  true
+  arrives
 }
 
 pub fn print(move: SafeMove) {

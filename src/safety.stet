@@ -1,10 +1,15 @@
 // The last word on a move. The solver works in floats and only proposes rows. This module checks
 // them in exact integers, and is the only one that can make a SafeMove.
-import ./shot { Axis, Places, Position, Shot, fits, max_places }
+import ./shot { Axis, Places, Position, Shot, fits, grain, max_places }
 
 // The arrival at a key is the first frame on which the crane has reached it. The positions are
 // already rounded to `places`, so what's checked is what's written.
-pub data Rows { arrivals: List<Size>, tracks: List<List<Position>>, places: Places = max_places }
+pub data Rows {
+  arrivals: List<Size>,
+  axis_arrivals: List<List<Size>>,  // Rounding can put an axis past a key a little early or late.
+  tracks: List<List<Position>>,
+  places: Places = max_places,
+}
 
 pub type SafeMove { pub readonly shot: Shot, pub readonly rows: Rows }
   claim is_safe_move(@shot, @rows)
@@ -137,13 +142,26 @@ pub fn all_fit(tracks: [List<Position>], places: Places) -> Bool {
   tracks.all(track => track.all(at => fits(at, places)))
 }
 
+// An axis reaches each key when the crane does, but for one that it passes between rows. That one
+// it may reach sooner or later, if only rounding keeps it on the other side in the meantime.
+fn is_in_step(shot: Shot, rows: Rows, index: Int, key: Int) -> Bool {
+  (axis, own, arrival) = (shot.axes[index], rows.axis_arrivals[index][key], rows.arrivals[key])
+  if own == arrival { return true }
+
+  shot.is_passed_between_rows(axis, key, rows.places)
+    and rows.tracks[index].get(if own < arrival { arrival - 1 } else { arrival }) is some(furthest)
+    and 2 * (furthest - axis.keys[key]).abs() <= grain(rows.places)
+}
+
 pub spec fn is_safe_move(shot: Shot, rows: Rows) -> Bool {
   is_in_order(shot, rows.arrivals)
     and is_on_time(shot, rows.arrivals)
     and all_fit(rows.tracks, rows.places)
     and rows.tracks.size == shot.axes.size
+    and rows.axis_arrivals.size == shot.axes.size
     and every index, axis in shot.axes {
-      is_safe_track(shot, rows.arrivals, axis, rows.tracks[index])
+      is_safe_track(shot, rows.axis_arrivals[index], axis, rows.tracks[index])
+        and every key in 0..shot.keys.size { is_in_step(shot, rows, index, key) }
     }
 }
 
@@ -153,8 +171,16 @@ pub fn approve(take shot: Shot, take rows: Rows) -> SafeMove? {
 
   if not check_order(shot, rows.arrivals) or rows.tracks.size != shot.axes.size { return none }
   if not check_times(shot, rows.arrivals) or not all_fit(rows.tracks, rows.places) { return none }
+  if rows.axis_arrivals.size != shot.axes.size { return none }
   for index, axis in shot.axes {
-    if not check_track(shot, rows.arrivals, axis, rows.tracks[index]) { return none }
+    own = rows.axis_arrivals[index]
+    if not check_order(shot, own) or not check_track(shot, own, axis, rows.tracks[index]) {
+      return none
+    }
+
+    for key in 0..shot.keys.size {
+      if not is_in_step(shot, rows, index, key) { return none }
+    }
   }
 
   SafeMove { shot, rows }
@@ -170,13 +196,20 @@ pub proof fn no_key_is_skipped(move: SafeMove, index: Size, key: Size) {
   }
 
   spec track = move.rows.tracks[index]
-  spec arrival = move.rows.arrivals[key]
-  prove passes(axis, move.shot.fps.units, move.rows.arrivals, track, key)
+  spec arrival = move.rows.axis_arrivals[index][key]
+  prove passes(axis, move.shot.fps.units, move.rows.axis_arrivals[index], track, key)
 
   // The way from one row to the next through the key is a frame's travel at most, so one is near.
   prove 2 * (track[arrival] - axis.keys[key]).abs() * move.shot.fps.units <= axis.max_speed * 1000
     or 2 * (track[max(arrival - 1, 0)] - axis.keys[key]).abs() * move.shot.fps.units
       <= axis.max_speed * 1000
+}
+
+// Rounding never moves a mark: every axis is exactly on a timed key when the crane arrives at it.
+pub proof fn no_mark_is_missed(move: SafeMove, index: Size, key: Size) {
+  require index < move.shot.axes.size, key < move.shot.keys.size, move.shot.is_timed(key)
+
+  claim move.rows.tracks[index][move.rows.arrivals[key]] == move.shot.axes[index].keys[key]
 }
 
 // Whoever counts on a hold gets it: the move lasts through it, and no axis stirs from the key.

@@ -1,6 +1,10 @@
 import ./samples { shot_of }
 import ./shot { Key, Limit }
 
+fn rows_of(arrivals: [Size], track: [Position]) -> Rows {
+  Rows { arrivals, axis_arrivals: [copy arrivals], tracks: [copy track] }
+}
+
 // At 2 frames a second, this axis may move 3 ticks in a frame, and change that by 2.
 fn is_approved(
   track: [Position],
@@ -11,8 +15,7 @@ fn is_approved(
   axis = Axis { name: "track", max_speed: 6, max_acceleration: 8, keys }
   var marks = keys.map(_ => Key { name: none, frame: none })
   if mark is some(frame) { marks[1].frame = frame }
-  approve(Shot { fps: 2, axes: [axis], keys: marks }, Rows { arrivals, tracks: [copy track] })
-    is not none
+  approve(Shot { fps: 2, axes: [axis], keys: marks }, rows_of(arrivals, track)) is not none
 }
 
 test "a move that's exactly at its limits is approved" {
@@ -60,7 +63,7 @@ fn is_route_approved(
   acceleration: Limit = 1_000_000,
 ) -> Bool {
   axis = Axis { name: "track", max_speed: speed, max_acceleration: acceleration, keys }
-  approve(shot_of([axis], fps: 1), Rows { arrivals, tracks: [copy track] }) is not none
+  approve(shot_of([axis], fps: 1), rows_of(arrivals, track)) is not none
 }
 
 test "a move that never leaves the start hasn't passed a key that's elsewhere" {
@@ -91,7 +94,7 @@ test "however fast a motor is, it can't turn back short of a key" {
 
 test "a `takes` has to last exactly its frames, from the nearest timed key before it" {
   axes = [Axis { name: "track", max_speed: 9, max_acceleration: 9, keys: [0, 2, 5, 8, 10] }]
-  rows = Rows { arrivals: [0, 1, 2, 3, 4], tracks: [[0, 2, 5, 8, 10]] }
+  rows = rows_of([0, 1, 2, 3, 4], [0, 2, 5, 8, 10])
   frames = each(1..5)
   expect (approve(shot_of(axes, fps: 1, takes: [(3, frames)]), rows) is not none) == (frames == 3)
   marked = shot_of(axes, [(1, 1)], fps: 1, takes: [(3, frames)])
@@ -101,16 +104,16 @@ test "a `takes` has to last exactly its frames, from the nearest timed key befor
 test "a `takes` has to end exactly on its key, and the move has to start on time" {
   axes = [Axis { name: "track", max_speed: 9, max_acceleration: 9, keys: [0, 5, 10] }]
   shot = shot_of(axes, fps: 1, takes: [(1, 1)])
-  expect approve(shot, Rows { arrivals: [0, 1, 2], tracks: [[0, 5, 10]] }) is not none
-  expect approve(shot, Rows { arrivals: [0, 1, 2], tracks: [[0, 6, 10]] }) is none
-  expect approve(shot, Rows { arrivals: [1, 2, 3], tracks: [[0, 0, 5, 10]] }) is none
+  expect approve(shot, rows_of([0, 1, 2], [0, 5, 10])) is not none
+  expect approve(shot, rows_of([0, 1, 2], [0, 6, 10])) is none
+  expect approve(shot, rows_of([1, 2, 3], [0, 0, 5, 10])) is none
 }
 
 // The middle key is held, and the axis may change its step by 4 ticks.
 fn is_hold_approved(track: [Position], arrivals: [Size], frames: Int) -> Bool {
   axes = [Axis { name: "track", max_speed: 9, max_acceleration: 4, keys: [0, 5, 10] }]
   shot = shot_of(axes, fps: 1, holds: [(1, frames)])
-  approve(shot, Rows { arrivals, tracks: [copy track] }) is not none
+  approve(shot, rows_of(arrivals, track)) is not none
 }
 
 test "every row of a hold has to be on its key" {
@@ -128,7 +131,7 @@ test "the crane has to be at rest on a held key, even for no frames" {
 
 test "a hold on the last key needs exactly its rows" {
   axes = [Axis { name: "track", max_speed: 9, max_acceleration: 4, keys: [0, 2] }]
-  (rows, frames) = (Rows { arrivals: [0, 1], tracks: [[0, 2, 2, 2]] }, each(0..5))
+  (rows, frames) = (rows_of([0, 1], [0, 2, 2, 2]), each(0..5))
   expect (approve(shot_of(axes, fps: 1, holds: [(1, frames)]), rows) is not none) == (frames == 2)
 }
 
@@ -136,6 +139,32 @@ test "a position with more places than the rows are written with is rejected" {
   shot =
     shot_of([Axis { name: "track", max_speed: 99, max_acceleration: 99, keys: [0, -20] }], fps: 1)
   (middle, places) = (each(-10, -11), each(8, 9))
-  rows = Rows { arrivals: [0, 2], tracks: [[0, middle, -20]], places }
+  rows = Rows { ..rows_of([0, 2], [0, middle, -20]), places }
   expect (approve(shot, rows) is not none) == (middle == -10 or places == 9)
+}
+
+// The rows have eight places, so they count tens of ticks. The axis reaches the middle key on frame
+// `own`, and the crane on `arrival`.
+fn is_rounding_approved(keys: [Position], track: [Position], arrival: Size, own: Size) -> Bool {
+  shot = shot_of([Axis { name: "track", max_speed: 99, max_acceleration: 99, keys }], fps: 1)
+  last = track.size - 1
+  rows = Rows { ..rows_of([0, own, last], track), arrivals: [0, arrival, last], places: 8 }
+  approve(shot, rows) is not none
+}
+
+test "rounding may put an axis past a key early or late, but nothing else may" {
+  track: List<Position> = [0, 10, 20, 20, 30, 40]
+  arrival = each(1..=5)
+  expect is_rounding_approved([0, 16, 40], track, arrival, 2) == (2 <= arrival <= 4)
+  expect is_rounding_approved([0, 24, 40], track, arrival, 4) == (2 <= arrival <= 4)
+  expect is_rounding_approved([0, 20, 40], track, arrival, 2) == (arrival == 2)
+}
+
+test "an axis's own arrival has to be its first row past the key" {
+  own = each(0..=5)
+  expect is_rounding_approved([0, 16, 40], [0, 10, 20, 20, 30, 40], 3, own) == (own == 2)
+}
+
+test "rounding may not take an axis beyond a key at which it turns back" {
+  expect not is_rounding_approved([0, 16, 0], [0, 10, 20, 10, 0], each(1..=4), each(1..=4))
 }
