@@ -484,3 +484,17 @@ test "if rounding puts one axis past a key before another, it's cued once both h
     expect saved.ends_with("\n240,0.100,0.050\n") and saved.lines().size == 242
   })
 }
+
+test "whole steps cost a motor only the part of its top speed that's beyond a whole step"
+    with scenarios {
+  // The top speed is 2.08 steps a frame, so at two a frame the move takes a little over 500.
+  axes = [axis_of("track", 50.0, 5000.0, [0.0, 1000.0])]
+  with_tool(() => {
+    ran = run_command("- --places 0 --out rows.csv", input: json_of(shot_of(axes)))
+    expect ran.exit_code == 0 and ran.stderr.contains("ends on frame 501,")
+    expect run_command("- --places 0", input: json_of(shot_of(axes, [(1, 490)]))) == CommandResult {
+      exit_code: 1,
+      stderr: "crane: key 2 comes too soon at frame 490; frame 501 would work\n",
+    }
+  })
+}
