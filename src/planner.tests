@@ -7,7 +7,7 @@ import ./samples {
   any_kind_of_shot, axis_of, coarse_shot, near_miss_shot, noisy_shot, random_shot, shot_of,
 }
 import ./samples { crowded_shot, ticks, with_places, with_random_beats, with_random_marks }
-import ./samples { slow_slide, with_places_where_needed }
+import ./samples { slow_slide, stepping_shot, with_places_where_needed }
 import ./shot { Axis, Frame, Key }
 import ./timing { TooLong }
 
@@ -427,4 +427,19 @@ test "a slide gets its nine-place rows, rounded, whenever those keep the limits"
 
   expect plan(shot, places) is :ready(move, _)
     and move.rows.tracks.map(track => track.map(at => Int(at))) == wanted
+}
+
+test "rounding costs a top speed only what's beyond a whole number of the last place" (seed: u32) {
+  var rng = random.new(seed)
+  places: Places = rng.between(0, 5)
+  drawn = stepping_shot(edit rng, places)
+  fps = drawn.fps.units / 1000
+  (step, change) = (10.pow(9 - places) * fps, 10.pow(9 - places) * fps * fps)
+
+  // Rounding takes up to two of the last place from a change of step, so it gets those on top.
+  axes =
+    drawn.axes.map(axis => Axis { ..axis, max_acceleration: axis.max_acceleration + 2 * change })
+  whole = drawn.axes.map(axis => Axis { ..axis, max_speed: axis.max_speed / step * step })
+  :ready(move, _) = plan(Shot { ..drawn, axes }, places) else panic("it has no marks")
+  expect move.last_frame() <= move_for(Shot { ..drawn, axes: whole }).last_frame() + 1
 }

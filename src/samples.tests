@@ -186,6 +186,30 @@ pub fn slow_slide(edit rng: random.Rng) -> Shot {
   shot_of(axes, [(between + 1, rng.between(600, 1500))])
 }
 
+// Returns a shot without marks whose keys fit in the places, and whose motors count only a few of
+// the last place: from one in a frame's step, and from two in a change of step.
+pub fn stepping_shot(edit rng: random.Rng, places: Places) -> Shot {
+  (unit, fps, count) = (10.pow(9 - places), [1, 24, 60][rng.below(3)], rng.between(2, 5))
+  var axes = List<Axis>()
+  for index in 0..rng.between(1, 3) {
+    travel = [3, 30, 300][rng.below(3)]
+    axes.push(Axis {
+      name: "axis{index}",
+      max_speed: at_least(edit rng, unit * fps, 1),
+      max_acceleration: at_least(edit rng, unit * fps * fps, 2),
+      keys: List.filled_by(count, _ => unit * rng.between(-travel, travel)),
+    })
+  }
+
+  shot_of(axes, fps: shot.Thousandths.units(1000 * fps))
+}
+
+// It's often a whole number of units, or just short of one.
+fn at_least(edit rng: random.Rng, unit: Int, least: Int) -> Int {
+  whole = least + rng.below([1, 4, 40][rng.below(3)])
+  whole * unit + [0, unit - 1, rng.below(unit)][rng.below(3)]
+}
+
 // Marks some keys at about the frames of the quickest move, so that many are only just possible.
 pub fn with_random_marks(edit rng: random.Rng, shot: Shot) -> Shot {
   :ready(quickest, _) = planner.plan(shot) else panic("it has no marks yet")
