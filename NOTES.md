@@ -69,8 +69,9 @@
 - Rounding the rows to nine places uses up two billionths of a unit from each frame's acceleration.
   That slows a very gentle motor at a very high frame rate, by up to 41%.
 - With `--places`, the rows are the nine-place rows rounded, with halves away from zero, whenever
-  those keep the rules. Otherwise the move is planned again, with one of the last place taken from
-  each frame's top speed and two from its acceleration. Rule 6 counts those as used.
+  those keep the rules. Otherwise the move is planned again, with each frame's top speed cut down
+  to a whole number of the last place, and two taken from its acceleration. Rule 6 counts what's
+  taken as used.
 - The report, the cues and the offers are for the rounded rows, even if `--cues` leaves those
   unwritten. So an offer is only sure to work with the same `--places`.
 - An axis goes straight on through a key if that's strictly between the keys on either side of it.

@@ -192,7 +192,7 @@ it isn't written.
   0.01 loses 0.6% at 240 fps, and 12% at 1,000 fps. It can also lose where keys nearly touch and a
   nearly still axis is so weak that it sets the pace. The worst of 6,000 drawn shots lost 8%.
   A move that's planned again for `--places` can take up to twice as long. At 24 fps, an
-  acceleration of 1 loses 6% with four places and 0.06% with six, and a top speed of 50 loses 92%
+  acceleration of 1 loses 6% with four places and 0.06% with six, and a top speed of 50 loses 4%
   with `--places 0`.
 - That the rows for `--places` are the nine-place ones rounded, where those keep the rules. The
   rounding itself is proved to give the nearest number.

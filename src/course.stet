@@ -23,37 +23,50 @@ const refinements = 3
 // The share of each limit that's left unused, to cover rounding in the passes.
 const headroom = 1e-6
 
-// Returns how many ticks a row can be from the true path: half a tick, a rounding error in the
-// position, the distance that's covered in a rounding error of the time, and what rounding those
-// ticks to `places` adds. It mustn't depend on the marks, or frames that were offered could stop
-// working once they're asked for.
-fn row_error(travel: F64, speed: F64, acceleration: F64, places: Places) -> F64 {
+// Returns how many ticks a nine-place row can be from the true path: half a tick, a rounding error
+// in the position, and the distance that's covered in a rounding error of the time. It mustn't
+// depend on the marks, or frames that were offered could stop working once they're asked for.
+fn row_error(travel: F64, motor: Motor) -> F64 {
   if travel == 0.0 { return 0.0 }
-  top_speed = min(speed, (2.0 * acceleration * travel).sqrt())
-  0.5 + F64.epsilon() * (32.0 * travel + 4.0 * F64(max_frame) * top_speed) + F64(grain(places) / 2)
+  top_speed = min(motor.speed, (2.0 * motor.acceleration * travel).sqrt())
+  0.5 + F64.epsilon() * (32.0 * travel + 4.0 * F64(max_frame) * top_speed)
+}
+
+// Returns the limits that an axis's nine-place rows have to stay under, to be within its real ones
+// once they're rounded to `places`.
+fn limits_before_rounding(shot: Shot, axis: Axis, places: Places) -> Motor {
+  fps = shot.frames_per_second()
+  (speed, acceleration) = (F64(axis.max_speed) / fps, F64(axis.max_acceleration) / (fps * fps))
+  if places == max_places or axis.travel() == 0 { return Motor { speed, acceleration } }
+
+  // Rounding adds at most one of the last place to a step, and leaves a whole number of them. So a
+  // step that's under a whole number is never rounded to more than that.
+  (rate, unit) = (i128(shot.fps.units), grain(places))
+  steps = i128(axis.max_speed) * 1000 / (rate * unit)
+  if steps < 1 or acceleration < F64(4 * unit) { fail LimitTooFine { axis: axis.name } }
+  Motor { speed: F64(steps * unit), acceleration: acceleration - F64(2 * unit) }
 }
 
 // Returns the limits to plan with. They're a little under the real ones, so that the rows keep
 // within those even after they've been rounded.
-fn motor_of(axis: Axis, fps: F64, places: Places) -> Motor {
-  speed = F64(axis.max_speed) / fps
-  acceleration = F64(axis.max_acceleration) / (fps * fps)
+fn motor_of(shot: Shot, axis: Axis, places: Places) -> Motor {
+  limits = limits_before_rounding(shot, axis, places)
 
   // A step is the difference of two positions, and a change of step counts four.
-  error = row_error(F64(axis.travel()), speed, acceleration, places)
-  if 2.0 * error > speed / 2.0 or 4.0 * error > acceleration / 2.0 {
+  error = row_error(F64(axis.travel()), limits)
+  if 2.0 * error > limits.speed / 2.0 or 4.0 * error > limits.acceleration / 2.0 {
     fail LimitTooFine { axis: axis.name }
   }
 
   Motor {
-    speed: speed * (1.0 - headroom) - 2.0 * error,
-    acceleration: acceleration * (1.0 - headroom) - 4.0 * error,
+    speed: limits.speed * (1.0 - headroom) - 2.0 * error,
+    acceleration: limits.acceleration * (1.0 - headroom) - 4.0 * error,
   }
 }
 
 // It leaves room in the limits for the rows to be rounded to `places`.
 pub fn Course.new(shot: Shot, places: Places = max_places) -> Course {
-  motors = shot.axes.map(axis => motor_of(axis, shot.frames_per_second(), places))
+  motors = shot.axes.map(axis => motor_of(shot, axis, places))
   segments = path.fit(shot)
   var course = assemble(shot, segments, segments.map(segment => cells.cut(segment, motors)))
   for _ in 0..refinements { course = refined(shot, course, motors) }
