@@ -498,3 +498,27 @@ test "whole steps cost a motor only the part of its top speed that's beyond a wh
     }
   })
 }
+
+test "a motor that can change its step by only three of the last place gets an offer"
+    with scenarios {
+  asked = brisk_shot([0.0, 1.1], [(1, 30)])
+  with_tool(() => {
+    ran = run_command("- --places 3", input: json_of(asked))
+    expect ran == CommandResult {
+      exit_code: 1,
+      stderr: "crane: key 2 comes too soon at frame 30; frame 47 would work\n",
+    }
+
+    offered = json_of(with_offered_frames(asked, ran.stderr))
+    expect run_command("- --places 3", input: offered).exit_code == 0
+  })
+}
+
+test "an ordinary track gets its rows with four places at 60 fps" with scenarios {
+  // It can change its step by 2.78 of the last place, and plans with 1: 2√30,000 = 346.4 frames.
+  input = json_of(shot_of([axis_of("track", 1.5, 1.0, [0.0, 3.0])], fps: 60))
+  with_tool(() => {
+    ran = run_command("- --places 4 --out rows.csv", input: input)
+    expect ran.exit_code == 0 and ran.stdout == "" and ran.stderr.contains("ends on frame 347,")
+  })
+}
