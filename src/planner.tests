@@ -392,11 +392,13 @@ test "so they are if only keys that an axis goes straight through have more plac
 
 fn check_places(drawn: Shot, places: Places) {
   outcome = plan(drawn, places) catch LimitTooFine(fine) {
-    // This is only for a motor that can change its step by about four of the last place, or less.
+    // This is only for a motor that can't step one of the last place or change its step by two, or
+    // that travels so far that floats are too coarse for it.
     axis = drawn.axes.first_where(axis => axis.name == fine.axis) else panic("it's the shot's")
     (fps, last_place) = (drawn.frames_per_second(), 10.0.powi(9 - places))
-    expect F64(axis.max_acceleration) / (fps * fps) < 4.5 * last_place + 1e-13 * F64(axis.travel())
-      or F64(axis.max_speed) / fps < 2.5 * last_place
+    expect axis.travel() > 0
+    expect F64(axis.max_acceleration) / (fps * fps) < 2.0 * last_place + 1e-13 * F64(axis.travel())
+      or F64(axis.max_speed) / fps < last_place
     return
   }
 
@@ -442,4 +444,36 @@ test "rounding costs a top speed only what's beyond a whole number of the last p
   whole = drawn.axes.map(axis => Axis { ..axis, max_speed: axis.max_speed / step * step })
   :ready(move, _) = plan(Shot { ..drawn, axes }, places) else panic("it has no marks")
   expect move.last_frame() <= move_for(Shot { ..drawn, axes: whole }).last_frame() + 1
+}
+
+test "a motor that can step one of the last place, and change that by two, gets rows or an offer" (
+  seed: u32,
+) {
+  set_time_limit(120s)
+  var rng = random.new(seed)
+  places: Places = rng.between(0, 8)
+  drawn = stepping_shot(edit rng, places)
+  :too_soon(offer) = plan(with_random_beats(edit rng, drawn), places) else return
+  expect plan(offer.shot, places) is :ready(move, _) and move.rows == offer.rows
+}
+
+test "those are the very least limits that are sure to be enough" {
+  places = each(0..=8)
+  unit = 10.pow(9 - places)
+  axis = Axis {
+    name: "track",
+    max_speed: unit * 24,
+    max_acceleration: 2 * unit * 24 * 24,
+    keys: [0, 500 * unit],
+  }
+
+  expect Course(shot_of([axis]), places) succeeds
+  expect Course(
+    shot_of([Axis { ..axis, max_speed: axis.max_speed - 1 }]),
+    places,
+  ) fails LimitTooFine { axis: "track" }
+  expect Course(
+    shot_of([Axis { ..axis, max_acceleration: axis.max_acceleration - 1 }]),
+    places,
+  ) fails LimitTooFine { axis: "track" }
 }
