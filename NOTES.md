@@ -69,19 +69,19 @@
 - Rounding the rows to nine places uses up two billionths of a unit from each frame's acceleration.
   That slows a very gentle motor at a very high frame rate, by up to 41%.
 - With `--places`, the rows are the nine-place rows rounded, with halves away from zero, whenever
-  those keep the rules. Otherwise the move is planned again, with each frame's top speed cut down
-  to a whole number of the last place, and two taken from its acceleration. Rule 6 counts what's
-  taken as used.
+  those keep the rules. Otherwise the move is planned again, and rule 6 counts the room that's left
+  for rounding as used.
 - The report, the cues and the offers are for the rounded rows, even if `--cues` leaves those
   unwritten. So an offer is only sure to work with the same `--places`.
 - An axis goes straight on through a key if that's strictly between the keys on either side of it.
   So it stops at a repeated key, even if it then goes on the same way.
 - A mark that comes too soon is bad input, and gets no offer, if the offer's move would run past
   frame 10,000,000.
-- A moving axis is refused if rounding its rows could use up half of what a limit allows in one
-  frame. At 24 fps, that's an acceleration under about 0.0000023, or more if it travels millions.
-  Each place fewer makes it about ten times that, but rows that keep the rules as they are aren't
-  refused.
+- With nine places, a moving axis is refused if rounding its rows could use up half of what a limit
+  allows in one frame. At 24 fps, that's an acceleration under about 0.0000023, or more if it
+  travels millions.
+- An axis moves, for the limits that are too small, if any two of its keys differ. So a nearly still
+  one counts.
 - An unknown field or axis in the shot is refused, as are two axes of one name, an axis named
   "frame" and an `--out` that's the shot itself, even by way of a link or of standard input.
 - `--out` is replaced whole or not at all.

@@ -66,8 +66,11 @@ The rounded rows are what the motors get, so they have to keep the limits and hi
 - If not, it's planned again with room for the rounding. It may then end later, or a mark may come
   too soon. The move above ends on frame 193, and not 192. Use the same `--places` for the cue sheet
   as for the rows.
-- If the rounding could use up half of what a limit allows in a frame, there's no such room, and the
-  shot is bad input. At 24 fps, an acceleration of 1 needs four places.
+- That move uses a whole number of the last place for each motor's top speed, the most that fits in
+  a frame. For its acceleration, it uses one less than the most that fits.
+- So every moving axis has to be able to step one of the last place in a frame, and to change its
+  step by two. Otherwise a limit is too small, and the shot is bad input. With three places at 24
+  fps, that's a top speed of 0.024 and an acceleration of 1.152. Huge positions may need more.
 - The first key, the last and each timed one can't have more than N places, since a row has to be
   exactly on them. Nor can a key where an axis turns or stops, if its rows would then miss it or go
   beyond it. The message names a key to round in the shot.
@@ -192,7 +195,7 @@ it isn't written.
   0.01 loses 0.6% at 240 fps, and 12% at 1,000 fps. It can also lose where keys nearly touch and a
   nearly still axis is so weak that it sets the pace. The worst of 6,000 drawn shots lost 8%.
   A move that's planned again for `--places` can take up to twice as long. At 24 fps, an
-  acceleration of 1 loses 6% with four places and 0.06% with six, and a top speed of 50 loses 4%
+  acceleration of 1 loses 4% with four places and 0.03% with six, and a top speed of 50 loses 4%
   with `--places 0`.
 - That the rows for `--places` are the nine-place ones rounded, where those keep the rules. The
   rounding itself is proved to give the nearest number.

@@ -14,7 +14,7 @@ pub data Course {
   fastest: List<F64>,          // the profile of the quickest move
 }
 
-// Rounding the positions would use up most of what this axis's limits allow in one frame.
+// What this axis's limits allow in one frame leaves no room to round its positions.
 pub data LimitTooFine { axis: Text }
 
 // How many times the cells are split where the quickest move needs it.
@@ -35,16 +35,22 @@ fn row_error(travel: F64, motor: Motor) -> F64 {
 // Returns the limits that an axis's nine-place rows have to stay under, to be within its real ones
 // once they're rounded to `places`.
 fn limits_before_rounding(shot: Shot, axis: Axis, places: Places) -> Motor {
-  fps = shot.frames_per_second()
-  (speed, acceleration) = (F64(axis.max_speed) / fps, F64(axis.max_acceleration) / (fps * fps))
-  if places == max_places or axis.travel() == 0 { return Motor { speed, acceleration } }
+  if places == max_places or axis.travel() == 0 {
+    fps = shot.frames_per_second()
+    return Motor {
+      speed: F64(axis.max_speed) / fps,
+      acceleration: F64(axis.max_acceleration) / (fps * fps),
+    }
+  }
 
-  // Rounding adds at most one of the last place to a step, and leaves a whole number of them. So a
-  // step that's under a whole number is never rounded to more than that.
+  // These count the last place, of which a rounded step is a whole number. Rounding adds at most 1
+  // to a step, so one that's under n ends up no more than n. It adds at most 2 to a change of step,
+  // so one that's under n - 1 does too.
   (rate, unit) = (i128(shot.fps.units), grain(places))
-  steps = i128(axis.max_speed) * 1000 / (rate * unit)
-  if steps < 1 or acceleration < F64(4 * unit) { fail LimitTooFine { axis: axis.name } }
-  Motor { speed: F64(steps * unit), acceleration: acceleration - F64(2 * unit) }
+  step = i128(axis.max_speed) * 1000 / (rate * unit)
+  change = i128(axis.max_acceleration) * 1_000_000 / (rate * rate * unit)
+  if step < 1 or change < 2 { fail LimitTooFine { axis: axis.name } }
+  Motor { speed: F64(step * unit), acceleration: F64((change - 1) * unit) }
 }
 
 // Returns the limits to plan with. They're a little under the real ones, so that the rows keep

@@ -411,7 +411,7 @@ test "--places goes with --out and --cues" with scenarios {
 test "a refusal offers a frame that works with the same places" with scenarios {
   var asked = shot_of([axis_of("track", 1.5, 1.0, [0.0, 1.1])], [(1, 40)])
   asked.keys[1].name = "door"
-  (places, frame) = each((7, 51), (4, 54))
+  (places, frame) = each((7, 51), (4, 53))
   with_tool(() => {
     ran = run_command("- --places {places}", input: json_of(asked))
     expect ran == CommandResult {

@@ -8,7 +8,7 @@ import ./samples {
 }
 import ./samples { crowded_shot, ticks, with_places, with_random_beats, with_random_marks }
 import ./samples { slow_slide, stepping_shot, with_places_where_needed }
-import ./shot { Axis, Frame, Key }
+import ./shot { Axis, Frame, Key, Position }
 import ./timing { TooLong }
 
 // `plan` checks its own rows against the limits, the marks and the keys, and panics if they fail.
@@ -341,15 +341,15 @@ test "a move with time to spare is the one for nine places, rounded" {
 }
 
 test "a move that rounding would take over a limit is slowed" {
-  // Four places use up 0.0002 * 24² = 0.1152 m/s², so 1.1 m takes 2√(1.1 / 0.8848) s = 53.5 frames.
-  (places, last_frame) = each((9, 51), (6, 51), (4, 54))
+  // A step may change by 17.4 of the fourth place. With 16, 1.1 m takes 2√(11,000 / 16) = 52.4.
+  (places, last_frame) = each((9, 51), (6, 51), (4, 53))
   expect plan(slide([0.0, 1.1]), places) is :ready(move, _) and move.last_frame() == last_frame
 }
 
 test "a mark that rounding would take over a limit is refused with a frame that works" {
   expect plan(slide([0.0, 1.1], [(1, 51)])) is :ready(_, _)
   :too_soon(offer) = plan(slide([0.0, 1.1], [(1, each(40, 51))]), 4) else panic("it was accepted")
-  expect offer.shot.keys[1].frame == 54
+  expect offer.shot.keys[1].frame == 53
   expect plan(offer.shot, 4) is :ready(move, _) and move.rows == offer.rows
 }
 
@@ -402,11 +402,27 @@ fn check_places(drawn: Shot, places: Places) {
     return
   }
 
-  :too_soon(offer) = outcome else return
-  expect plan(offer.shot, places) is :ready(move, _) and move.rows == offer.rows
+  if outcome is :too_soon(offer) { check_offer(offer) }
 }
 
-fn keeps_limits_at_24_fps(axis: Axis, track: [Int]) -> Bool {
+// An offer is accepted with the rows that it was checked with, unless its nine-place rows will do.
+fn check_offer(offer: SafeMove) {
+  :ready(move, _) = plan(offer.shot, offer.rows.places) else panic("the offer was refused")
+  expect move.rows == offer.rows
+    or move.rows.tracks == rounded_tracks(move_for(offer.shot), offer.rows.places)
+}
+
+fn rounded_tracks(move: SafeMove, places: Places) -> List<List<Position>> {
+  unit = 10.pow(9 - places)
+  var tracks = move.rows.tracks
+  for edit track in tracks {
+    for edit at in track { at = at.sign() * ((at.abs() + unit / 2) / unit * unit) }
+  }
+
+  tracks
+}
+
+fn keeps_limits_at_24_fps(axis: Axis, track: [Position]) -> Bool {
   padded = [track[0]] + track + [track[track.size - 1]]
   steps = List.filled_by(padded.size - 1, at => padded[at + 1] - padded[at])
   changes = List.filled_by(steps.size - 1, at => steps[at + 1] - steps[at])
@@ -419,16 +435,12 @@ test "a slide gets its nine-place rows, rounded, whenever those keep the limits"
   (shot, places) = (slow_slide(edit rng), rng.between(3, 5))
   :ready(exact, _) = plan(shot) else return
 
-  unit = 10.pow(9 - places)
-  wanted = exact.rows.tracks.map(
-    track => track.map(at => at.sign() * ((at.abs() + unit / 2) / unit * unit))
-  )
+  wanted = rounded_tracks(exact, places)
   for index, axis in shot.axes {
     if not keeps_limits_at_24_fps(axis, wanted[index]) { return }
   }
 
-  expect plan(shot, places) is :ready(move, _)
-    and move.rows.tracks.map(track => track.map(at => Int(at))) == wanted
+  expect plan(shot, places) is :ready(move, _) and move.rows.tracks == wanted
 }
 
 test "rounding costs a top speed only what's beyond a whole number of the last place" (seed: u32) {
@@ -453,8 +465,7 @@ test "a motor that can step one of the last place, and change that by two, gets 
   var rng = random.new(seed)
   places: Places = rng.between(0, 8)
   drawn = stepping_shot(edit rng, places)
-  :too_soon(offer) = plan(with_random_beats(edit rng, drawn), places) else return
-  expect plan(offer.shot, places) is :ready(move, _) and move.rows == offer.rows
+  if plan(with_random_beats(edit rng, drawn), places) is :too_soon(offer) { check_offer(offer) }
 }
 
 test "those are the very least limits that are sure to be enough" {
