@@ -522,3 +522,16 @@ test "an ordinary track gets its rows with four places at 60 fps" with scenarios
     expect ran.exit_code == 0 and ran.stdout == "" and ran.stderr.contains("ends on frame 347,")
   })
 }
+
+test "the key that's named for rounding is the one that the rows would go beyond" with scenarios {
+  axes = [axis_of("track", 1.5, 1.0, [0.0, 1.23456, 3.01009, 0.0])]
+  input = json_of(shot_of(axes, [(3, 2400)]))
+  with_tool(() => {
+    expect is_refused(
+      "- --places 4",
+      input,
+      `key 3: "track" has more decimal places than the rows, with --places 4`,
+    )
+    expect run_command("- --places 4", input: input.replace("3.01009", "3.0101")).exit_code == 0
+  })
+}
