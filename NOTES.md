@@ -75,6 +75,10 @@
   unwritten. So an offer is only sure to work with the same `--places`.
 - An axis goes straight on through a key if that's strictly between the keys on either side of it.
   So it stops at a repeated key, even if it then goes on the same way.
+- Rows miss a key where an axis turns if they turn back more than 3/16 of a frame's acceleration short
+  of it, or leave too little of a frame's travel to go by way of it.
+- One key is named for rounding at a time. If the usual move's rounded rows keep the limits and a key
+  is at fault, that's named in place of a limit that's too small.
 - A mark that comes too soon is bad input, and gets no offer, if the offer's move would run past
   frame 10,000,000.
 - With nine places, a moving axis is refused if rounding its rows could use up half of what a limit

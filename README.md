@@ -73,7 +73,7 @@ The rounded rows are what the motors get, so they have to keep the limits and hi
   fps, that's a top speed of 0.024 and an acceleration of 1.152. Huge positions may need more.
 - The first key, the last and each timed one can't have more than N places, since a row has to be
   exactly on them. Nor can a key where an axis turns or stops, if its rows would then miss it or go
-  beyond it. The message names a key to round in the shot.
+  beyond it. The message names a key and an axis that are at fault, to round in the shot.
 - Any other key can have more places on an axis that goes straight on through it. Rounding may put
   one axis past it some rows before another, and it's cued once they all have reached it.
 
@@ -141,7 +141,8 @@ on short cells of that path, with src/lead.stet for keys that nearly touch. src/
 forward and backward passes. src/beat.stet carries the possible speeds from one timed key to the
 next, and src/schedule.stet raises the marks that it misses. src/sharing.stet gives the free ways
 their lengths, and src/pacing.stet picks among the speeds. All of that works in floats, and only
-proposes rows, which src/safety.stet then checks in exact integers.
+proposes rows, which src/safety.stet then checks in exact integers. If rounding takes them past a key
+or short of it, src/blame.stet finds which.
 
 A shot with 1,000 marks and six axes takes about 2 seconds and 250 MB, and both grow with the keys.
 With `--places` it may be planned twice, which takes twice as long.

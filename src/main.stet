@@ -2,9 +2,10 @@
 import cli
 import io
 import system
+import ./blame { KeyTooFine }
 import ./course { LimitTooFine }
 import ./cues
-import ./planner { KeyTooFine }
+import ./planner
 import ./report
 import ./sheet
 import ./shot { Places, Shot, max_frame, max_places }

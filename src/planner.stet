@@ -1,4 +1,5 @@
 // Takes a shot all the way to a checked move.
+import ./blame { KeyTooFine }
 import ./course { Course }
 import ./pacing
 import ./safety { SafeMove }
@@ -12,9 +13,6 @@ import ./timing { TooLong }
 pub type Outcome =
   | ready(SafeMove, List<Stretch>)
   | too_soon(offer: SafeMove)  // a move for the same shot, with some of its marks later
-
-// No row can be exactly on this axis's position at the key.
-pub data KeyTooFine { key: Size, axis: Text }
 
 pub fn plan(shot: Shot, places: Places = max_places) -> Outcome {
   // A move is for the very shot that was asked for, with its own limits and marks.
@@ -40,34 +38,40 @@ pub fn plan(shot: Shot, places: Places = max_places) -> Outcome {
   // A refusal comes with a safe move that differs only in having some marks later.
   claim if succeeds and result is :too_soon(offer) { is_offer_for(shot, offer.shot) }
 
-  // Some row has to be exactly on each of these keys.
-  refuse_fine_keys(shot, places, key => shot.is_timed(key) or key == shot.keys.size - 1)
+  refuse_fine_keys(shot, places)
 
   // The move is the one for nine places, unless rounding that one breaks a rule. Leaving room for
   // the rounding is sure to keep the limits, but it's slower.
-  usual = attempt(shot, Course(shot), places)
+  var at_fault: KeyTooFine? = none
+  usual = attempt(shot, Course(shot), places) catch KeyTooFine(fine) {
+    at_fault = fine
+    none
+  }
+
   if usual is some(outcome) and (outcome is :ready(_, _) or places == max_places) { return outcome }
 
   // Even a safe offer waits for this, or numbers that were offered from here could be refused.
-  slower = attempt(shot, Course(shot, places), places) catch e { return usual else fail e }
-  if slower is some(outcome) and outcome is :ready(_, _) { return outcome }
-  if (usual else slower) is some(offer) { return offer }
+  slower = attempt(shot, Course(shot, places), places) catch e {
+    if at_fault is some(fine) { fail fine }
+    return usual else fail e
+  }
 
-  // The rounded rows may miss a key that they can't be on, or go beyond it.
-  refuse_fine_keys(shot, places, _ => true)
-  panic("the planned move failed its safety check")
+  if slower is some(outcome) and outcome is :ready(_, _) { return outcome }
+  usual else slower else panic("the planned move failed its safety check")
 }
 
-fn refuse_fine_keys(shot: Shot, places: Places, counts: fn(Int) -> Bool) {
+// Some row has to be exactly on the last key, and on each timed one.
+fn refuse_fine_keys(shot: Shot, places: Places) {
   for key in 0..shot.keys.size {
-    if counts(key)
+    if (shot.is_timed(key) or key == shot.keys.size - 1)
         and shot.axes.first_where(axis => not fits(axis.keys[key], places)) is some(axis) {
       fail KeyTooFine { key, axis: axis.name }
     }
   }
 }
 
-// Returns none if the rows fail their check, once they're rounded to `places`.
+// Returns none if the rows fail their check once they're rounded to `places`, or fails if that's
+// down to a key.
 fn attempt(shot: Shot, course: Course, places: Places) -> Outcome? {
   beats = schedule.workable_beats(shot, course)
   var keys = shot.keys
@@ -84,7 +88,10 @@ fn attempt(shot: Shot, course: Course, places: Places) -> Outcome? {
   timings = pacing.timings(course, sharing.settle(course, beats))
   if timings.sum(timing => timing.frames) > max_frame { fail TooLong {} }
 
-  move = try safety.approve(workable, sampling.sample(workable, course, timings, places))
+  rows = sampling.sample(workable, course, timings, places)
+  if blame.key_at_fault(workable, rows) is some(fine) { fail fine }
+
+  move = try safety.approve(workable, rows)
   if move.shot.keys != shot.keys { return :too_soon(move) }
   :ready(move, stretches.find(shot, course, timings))
 }

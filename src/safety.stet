@@ -286,7 +286,17 @@ fn check_track(shot: Shot, arrivals: [Size], axis: Axis, track: [Position]) -> B
     }
   }
 
-  check_passes(axis, shot.fps.units, arrivals, track)
+  first_unpassed(axis, shot.fps.units, arrivals, track) is none
+}
+
+pub fn keeps_limits(shot: Shot, rows: Rows) -> Bool {
+  for index, axis in shot.axes {
+    for frame in 0..rows.tracks[index].size {
+      if not check_limits(axis, shot.fps.units, rows.tracks[index], frame) { return false }
+    }
+  }
+
+  true
 }
 
 fn check_limits(axis: Axis, rate: Int, track: [Position], frame: Int) -> Bool {
@@ -327,10 +337,11 @@ fn check_hold(axis: Axis, rate: Int, track: [Position], key: Int, from: Int, to:
   2 * i128(step) * rate * rate <= i128(axis.max_acceleration) * 1_000_000
 }
 
-fn check_passes(axis: Axis, rate: Int, arrivals: [Size], track: [Position]) -> Bool {
+pub fn first_unpassed(axis: Axis, rate: Int, arrivals: [Size], track: [Position]) -> Size? {
   require 0 < rate <= 1_000_000_000, axis.keys.size == arrivals.size
-  proved require every arrival in arrivals { arrival < track.size }
-  claim result == every key in 0..arrivals.size { passes(axis, rate, arrivals, track, key) }
+  require arrivals.all(arrival => arrival < track.size)
+  claim (result is none)
+    == every key in 0..arrivals.size { passes(axis, rate, arrivals, track, key) }
 
   var way: i128 = 0
   for key, arrival in arrivals {
@@ -348,8 +359,8 @@ fn check_passes(axis: Axis, rate: Int, arrivals: [Size], track: [Position]) -> B
     is_passed = (arrival > 0 or goal == after)
       and (way + (after - goal).abs()) * rate <= i128(axis.max_speed) * 1000
       and 16 * i128(beyond) * rate * rate <= 3 * i128(axis.max_acceleration) * 1_000_000
-    if not is_passed { return false }
+    if not is_passed { return key }
   }
 
-  true
+  none
 }
