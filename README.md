@@ -145,7 +145,8 @@ proposes rows, which src/safety.stet then checks in exact integers. If rounding 
 or short of it, src/blame.stet finds which.
 
 A shot with 1,000 marks and six axes takes about 2 seconds and 250 MB, and both grow with the keys.
-With `--places` it may be planned twice, which takes twice as long.
+Refusing one of its marks takes about twice as long. With `--places` it may be planned twice, which
+doubles either.
 
 ## What's proved, checked and tested
 
@@ -206,6 +207,7 @@ it isn't written.
   marks stay are a narrow band, over 64 frames from both its earliest and its latest, the search can
   step over them. The offer then moves several marks. With `--places`, a much lower number may also
   work.
+- That a lone mark among hundreds is refused in under six times as long as its offer takes to plan.
 - When each hold begins, and how the free ways share their frames.
 - That a key which isn't timed is cued on the very first row that has reached it, and how a cue
   is turned into a line of CSV.

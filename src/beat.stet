@@ -70,11 +70,37 @@ pub fn Beat.delay_to(edit self, number: Frame) {
   }
 }
 
+// The way that was last worked out to each key, as the beats at its two ends. A change to one mark
+// only changes the speeds at the next few, so a search among numbers can reuse all the rest.
+pub type KnownWays { by_key: Map<Size, (Beat, Beat)> }
+
+pub fn KnownWays.new() -> KnownWays { KnownWays { by_key: Map() } }
+
+// Returns what `arrive` would, if the way was met before from the same speeds in the same frames.
+fn KnownWays.arrive(self, from: Beat, to: Beat) -> Beat? {
+  (start, end) = try @by_key.get(to.key)
+  is_same = start.windows == from.windows
+    and start.can_be_later == from.can_be_later
+    and end.way == to.way
+    and frames_between(start, end) == frames_between(from, to)
+  if not is_same { return none }
+
+  Beat { ..end, arrival: end.arrival + from.departure() - start.departure() }
+}
+
 // Goes on from the first of `beats` as far as the first that's missed, or else the last but one.
-pub fn first_miss(course: Course, edit beats: [Beat]) -> (Int, Miss)? {
+pub fn first_miss(course: Course, edit beats: [Beat], edit known: KnownWays) -> (Int, Miss)? {
   for at in 1..beats.size {
+    if known.arrive(beats[at - 1], beats[at]) is some(beat) {
+      beats[at] = beat
+      continue
+    }
+
     if miss_of(course, beats[at - 1], beats[at]) is some(miss) { return (at, miss) }
-    if at + 1 < beats.size { beats[at] = arrive(course, beats[at - 1], beats[at]) }
+    if at + 1 < beats.size {
+      beats[at] = arrive(course, beats[at - 1], beats[at])
+      known.by_key[beats[at].key] = (beats[at - 1], beats[at])
+    }
   }
 
   none

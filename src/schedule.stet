@@ -1,5 +1,5 @@
 // Decides whether the marks can be met, and if not, which higher numbers can.
-import ./beat { Beat, Miss, Way, arrive, beats_of, first_miss, is_flexible, miss_of }
+import ./beat { Beat, KnownWays, Miss, Way, arrive, beats_of, first_miss, is_flexible, miss_of }
 import ./course { Course }
 import ./search { nearest_int }
 import ./shot { Frame, Key, Shot, max_frame }
@@ -68,19 +68,25 @@ fn number_that_works_alone(course: Course, beats: [Beat], least: Int) -> Frame? 
   next_frame = 2 + (beats[2..].find_where(later => later.way is :until(_)) else beats.size - 2)
   deadline = beats.get(next_frame)?.way.number() else max_frame
   most = latest_arrival(beats[1..next_frame], deadline) - origin
-  var failed = least - 1
+  var failed = least - 1, known = KnownWays()
   while failed < most {
     invariant failed >= least - 1
     decreases most - failed
 
     // A frame only matters much to a speed near the two ends, so the steps between are longer.
     number = failed + 1 + min(failed - least, most - failed) / 64
-    (at, miss) = miss_with(course, beats, number)
-      else return nearest_int(failed + 1, number, tried => miss_with(course, beats, tried) is none)
+    (at, miss) = miss_with(course, beats, number, edit known) else return nearest_int(
+      failed + 1,
+      number,
+      tried => miss_with(course, beats, tried, edit known) is none,
+    )
 
     if at == 1 and miss is :too_late { return none }
     is_doubtful = number == least or (at == next_frame and miss is :too_soon(_))
-    if is_doubtful and not might_work_alone(course, beats, origin + number) { return none }
+    if is_doubtful and not might_work_alone(course, beats, origin + number, edit known) {
+      return none
+    }
+
     failed = number
   }
 
@@ -92,22 +98,22 @@ fn latest_arrival(beats: [Beat], deadline: Frame) -> Int {
   deadline - beats.sum(beat => beat.hold) - beats[1..].sum(beat => beat.way.number())
 }
 
-fn miss_with(course: Course, beats: [Beat], number: Frame) -> (Int, Miss)? {
+fn miss_with(course: Course, beats: [Beat], number: Frame, edit known: KnownWays) -> (Int, Miss)? {
   var tried = copy beats
   tried[1].delay_to(number)
-  first_miss(course, edit tried)
+  first_miss(course, edit tried, edit known)
 }
 
 // Tries all the numbers for the second of `beats` at once, by pairing each of their speeds with
 // each frame from `earliest` on. If even that misses a mark, so does each of them.
-fn might_work_alone(course: Course, beats: [Beat], earliest: Int) -> Bool {
+fn might_work_alone(course: Course, beats: [Beat], earliest: Int, edit known: KnownWays) -> Bool {
   from = Beat { ..beats[0], can_be_later: true }
   latest = arrive(course, from, Beat { ..beats[1], way: :until(max_frame) })
   if latest.windows.is_empty() { return false }
 
   var tried = copy beats[1..]
   tried[0] = Beat { ..latest, arrival: earliest, can_be_later: true }
-  first_miss(course, edit tried) is none
+  first_miss(course, edit tried, edit known) is none
 }
 
 // The last of `beats` is too late, so the crane has to pass the one before it more slowly. Returns
@@ -132,10 +138,11 @@ fn number_to_slow_down(course: Course, beats: [Beat]) -> Frame {
     max_frame
   }
 
+  var known = KnownWays()
   nearest_int(as_frame(beats[1].way.number() + 1), enough, number => {
     var tried = copy beats
     tried[1].delay_to(number)
-    (at, miss) = first_miss(course, edit tried) else return true
+    (at, miss) = first_miss(course, edit tried, edit known) else return true
     at == 1 or miss is :too_soon(_) or mark_to_delay(course, tried[..at + 1]) != 1
   })
 }
