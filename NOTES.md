@@ -1,17 +1,12 @@
 # Notes
 
 ## Open questions
-- Rounding the rows to fewer places can take a motor over its limits, which the `--places` ticket
-  doesn't mention. Rule 1 wins: such a move is planned again with room for the rounding, so it can
-  end later or have a mark refused. If the places are too few for that, it's bad input. Is that what
-  you want, or does the controller smooth the rows?
-- What if a key has more places than `--places` gives? No row can be exactly on it, so rules 2 to 4
-  win, and the shot is refused if one has to be. Should the keys be rounded for you instead? That
-  would move a mark by up to half of the last place.
+None.
 
 ## Rules that must always hold
 1. No motor is ever asked to go faster, or to speed up or brake harder, than its limits, whatever
-   the marks say. That includes starting from rest and stopping at the end.
+   the marks say. That includes starting from rest and stopping at the end. It holds of the rows as
+   they're written, since nothing smooths them afterwards.
 2. There is exactly one row for each frame, from the first key to the last.
 3. On a mark's frame, the crane is exactly on that mark.
 4. The crane passes the keys in their order. It never skips one, backs up or swings beyond one.
@@ -29,7 +24,8 @@
 11. The cue sheet's frames are those of the rows.
 12. A shot isn't refused if some way of sharing out its frames would meet it.
 13. With `--places N`, every position in the rows has exactly N decimal places, and the rules above
-    hold of the rows as they're written. `--places 9` is the same as leaving it out.
+    hold of the rows as they're written. Keys are never rounded for the operator. `--places 9` is
+    the same as leaving it out.
 14. No move runs past frame 10,000,000. One that would is bad input.
 
 ## Other rules
@@ -38,14 +34,12 @@
 - "Smooth" doesn't limit jerk. Speeds never jump, but accelerations may.
 - A move is stretched evenly up to its last mark, and goes flat out only after it. A free way to a
   hold with no `frame` at or after it goes flat out too, and rests for what's left of its last
-  frame.
+  frame. The mark before such a hold is passed as fast as that needs, however uneven it is.
 - What a free way "needs" is the fewest frames with which every mark can still be met, so it counts
   having to pass a mark slowly.
 - Shares are rounded down, and the frames left over go to the largest fractions, the earliest first.
   If none of the free ways needs a frame, the last gets them all.
 - If the sharing before a `frame` and the sharing after it can't both be even, the earlier one wins.
-- The stop at a repeated key is an instant, which may fall between two rows, so that no row is on
-  the key.
 - A refusal only moves marks later, and never reorders them. When just one mark is too soon to
   reach, its number is the least that the solver can meet. When marks have to make room for each
   other, the numbers work but may not be the least.
@@ -75,17 +69,16 @@
   unwritten. So an offer is only sure to work with the same `--places`.
 - An axis goes straight on through a key if that's strictly between the keys on either side of it.
   So it stops at a repeated key, even if it then goes on the same way.
-- Rows miss a key where an axis turns if they turn back more than 3/16 of a frame's acceleration short
-  of it, or leave too little of a frame's travel to go by way of it.
-- One key is named for rounding at a time. If the usual move's rounded rows keep the limits and a key
-  is at fault, that's named in place of a limit that's too small.
+- Rows miss a key where an axis turns if they turn back short of it by more than 3/16 of a frame's
+  acceleration, or leave too little of a frame's travel to go by way of it.
+- One key is named for rounding at a time. If the usual move's rounded rows keep the limits and a
+  key is at fault, that's named in place of a limit that's too small.
 - A mark that comes too soon is bad input, and gets no offer, if the offer's move would run past
   frame 10,000,000.
 - With nine places, a moving axis is refused if rounding its rows could use up half of what a limit
   allows in one frame. At 24 fps, that's an acceleration under about 0.0000023, or more if it
   travels millions.
-- An axis moves, for the limits that are too small, if any two of its keys differ. So a nearly still
-  one counts.
+- A nearly still axis can have a limit that's too small too, if any two of its keys differ.
 - An unknown field or axis in the shot is refused, as are two axes of one name, an axis named
-  "frame" and an `--out` that's the shot itself, even by way of a link or of standard input.
+  "frame" and an `--out` that's the shot itself, even by way of a link or of `<`.
 - `--out` is replaced whole or not at all.

@@ -10,7 +10,8 @@ every frame, and says which motor holds back each stretch.
     tmp/main examples/reveal.json --out rows.csv
 
 The rows go to rows.csv, or without `--out` to standard output. A shot named `-` is read from
-standard input.
+standard input. An `--out` that's the shot itself is refused, but that can't be told of a shot that
+comes through a pipe: `cat shot.json | tmp/main - --out shot.json` replaces it.
 
     frame,track,boom,pan
     0,0.000000000,-5.000000000,0.000000000
@@ -60,7 +61,8 @@ Positions have nine decimal places. `--places N` rounds them to N, from 0 to 9, 
     1,0.0004,-4.9990,0.0019
     ...
 
-The rounded rows are what the motors get, so they have to keep the limits and hit the marks.
+The rounded rows are what the motors get, and nothing smooths them afterwards. So they have to keep
+the limits and hit the marks.
 
 - If the usual move does so once it's rounded, that's what is written.
 - If not, it's planned again with room for the rounding. It may then end later, or a mark may come
@@ -70,10 +72,11 @@ The rounded rows are what the motors get, so they have to keep the limits and hi
   a frame. For its acceleration, it uses one less than the most that fits.
 - So every moving axis has to be able to step one of the last place in a frame, and to change its
   step by two. Otherwise a limit is too small, and the shot is bad input. With three places at 24
-  fps, that's a top speed of 0.024 and an acceleration of 1.152. Huge positions may need more.
-- The first key, the last and each timed one can't have more than N places, since a row has to be
-  exactly on them. Nor can a key where an axis turns or stops, if its rows would then miss it or go
-  beyond it. The message names a key and an axis that are at fault, to round in the shot.
+  fps, that's a top speed of 0.024 and an acceleration of 1.152. Huge positions may need more,
+  and nine places need a little over twice as much.
+- Keys aren't rounded for you. The first, the last and each timed one can't have more than N places,
+  since a row has to be exactly on them. Nor can a key where an axis turns or stops, if its rows
+  would then miss it or go beyond it. The message names a key and an axis that are at fault.
 - Any other key can have more places on an axis that goes straight on through it. Rounding may put
   one axis past it some rows before another, and it's cued once they all have reached it.
 
@@ -102,6 +105,7 @@ The rounded rows are what the motors get, so they have to keep the limits and hi
   there's none, it goes as fast as it can.
 - A frame on the first key keeps the crane there until then.
 - The crane also stops at a repeated key, but that changes the path around it. A `hold` doesn't.
+  Without a hold the stop is an instant, so no row need be on the key.
 
 ### Holds and lengths
 
@@ -109,7 +113,8 @@ A key is *timed* if it's the first, or has `frame`, `takes` or `hold`. Each is a
 frames, from 0 up.
 
 - `"hold": 24` brings the crane to rest on the key on a whole frame, its *arrival*, and it leaves 24
-  frames later. The report gives the hold a line. A hold on the last key lengthens the move.
+  frames later. The report gives the hold a line. A hold on the last key adds its frames to the
+  move. But it may also change how the mark before it is passed, so the move may end sooner.
 - `"takes": 96` puts the key 96 frames after the crane leaves the nearest timed key before it. It
   can't go with `frame`, or on the first key. Either of the two fixes a held key's arrival.
 
@@ -141,8 +146,8 @@ on short cells of that path, with src/lead.stet for keys that nearly touch. src/
 forward and backward passes. src/beat.stet carries the possible speeds from one timed key to the
 next, and src/schedule.stet raises the marks that it misses. src/sharing.stet gives the free ways
 their lengths, and src/pacing.stet picks among the speeds. All of that works in floats, and only
-proposes rows, which src/safety.stet then checks in exact integers. If rounding takes them past a key
-or short of it, src/blame.stet finds which.
+proposes rows, which src/safety.stet then checks in exact integers. If the rounded rows miss a key
+or go beyond it, src/blame.stet finds which.
 
 A shot with 1,000 marks and six axes takes about 2 seconds and 250 MB, and both grow with the keys.
 Refusing one of its marks takes about twice as long. With `--places` it may be planned twice, which
@@ -170,7 +175,8 @@ it isn't written.
 
 **Proved:**
 - The check of the rows accepts just the moves that keep its rules. It relies on the program's own
-  tests of which keys are timed and of which axes are in step, and those aren't proved.
+  tests of which keys are timed and of which axes are in step, and those aren't proved. But it's
+  proved that rounding never lets an axis reach a timed key early or late.
 - Rows and cues are only written for a move that passed the check, with the frame rate, limits,
   keys, marks and holds of the input that you named. If both are written, they're of the same move.
   Reading each position and limit from its digits is only tested.
@@ -216,8 +222,9 @@ it isn't written.
   reach each key together. It doesn't keep them in step between keys.
 - That the crane stops where the other axes wait for a nearly still one, and that all the axes shape
   the path if all are nearly still.
-- That input which can't be used is refused.
+- That input which can't be used is refused, that a limit is only called too small when it is, and
+  that a key which is named for rounding is really at fault.
 - That an `--out` file holds what would have been printed, is replaced whole or not at all, and is
-  never the shot itself.
+  never the shot itself, unless that comes through a pipe.
 - The report's text, and which motor, mark or hold it names. It's compared with the rows on drawn
   shots, with marks and holds and without.

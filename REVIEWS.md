@@ -1,5 +1,8 @@
 # Reviews
 
+Bugs 1 to 3 have since been fixed, and the owner has decided the rest. README.md and NOTES.md say
+what holds today.
+
 ## 2027-01-09, at bac4b25
 
 Tried, on the built program:
