@@ -76,7 +76,8 @@ the limits and hit the marks.
   and nine places need a little over twice as much.
 - Keys aren't rounded for you. The first, the last and each timed one can't have more than N places,
   since a row has to be exactly on them. Nor can a key where an axis turns or stops, if its rows
-  would then miss it or go beyond it. The message names a key and an axis that are at fault.
+  would then miss it or go beyond it, even in a still slower move that's tried for it. The message
+  names a key and an axis that are at fault.
 - Any other key can have more places on an axis that goes straight on through it. Rounding may put
   one axis past it some rows before another, and it's cued once they all have reached it.
 
@@ -150,8 +151,8 @@ proposes rows, which src/safety.stet then checks in exact integers. If the round
 or go beyond it, src/blame.stet finds which.
 
 A shot with 1,000 marks and six axes takes about 2 seconds and 250 MB, and both grow with the keys.
-Refusing one of its marks takes about twice as long. With `--places` it may be planned twice, which
-doubles either.
+Refusing one of its marks takes about twice as long. With `--places` it may be planned twice, or
+three times if an axis turns or stops at a key with more places.
 
 ## What's proved, checked and tested
 

@@ -1,6 +1,6 @@
 // Takes a shot all the way to a checked move.
 import ./blame { KeyTooFine }
-import ./course { Course }
+import ./course { Course, Room }
 import ./pacing
 import ./safety { SafeMove }
 import ./sampling
@@ -41,23 +41,44 @@ pub fn plan(shot: Shot, places: Places = max_places) -> Outcome {
   refuse_fine_keys(shot, places)
 
   // The move is the one for nine places, unless rounding that one breaks a rule. Leaving room for
-  // the rounding is sure to keep the limits, but it's slower.
-  var at_fault: KeyTooFine? = none
-  usual = attempt(shot, Course(shot), places) catch KeyTooFine(fine) {
-    at_fault = fine
-    none
+  // the rounding is slower. Even a safe offer waits for the slower moves, or numbers that were
+  // offered from one of those could be refused.
+  var offer: SafeMove? = none, at_fault: KeyTooFine? = none
+  for room in rooms_to_try(shot, places) {
+    invariant if offer is some(move) {
+      is_offer_for(shot, move.shot)
+        and move.rows.places == places
+        and move.last_frame() <= max_frame
+    }
+
+    outcome = attempt(shot, Course(shot, places, room), places) catch e {
+      if e is KeyTooFine(fine) {
+        at_fault = at_fault else fine
+        continue
+      }
+
+      if offer is none and at_fault is none { fail e }
+      break
+    }
+
+    match take outcome {
+      some(:too_soon(move)) => if offer is none { offer = move }
+      some(ready) => return ready
+      none => {}
+    }
   }
 
-  if usual is some(outcome) and (outcome is :ready(_, _) or places == max_places) { return outcome }
+  if take offer is some(move) { return :too_soon(move) }
+  fail at_fault else panic("the planned move failed its safety check")
+}
 
-  // Even a safe offer waits for this, or numbers that were offered from here could be refused.
-  slower = attempt(shot, Course(shot, places), places) catch e {
-    if at_fault is some(fine) { fail fine }
-    return usual else fail e
+fn rooms_to_try(shot: Shot, places: Places) -> List<Room> {
+  if places == max_places { return [:usual] }
+  if shot.axes.all(axis => blame.fine_turns(shot, axis, places).is_empty()) {
+    return [:usual, :for_limits]
   }
 
-  if slower is some(outcome) and outcome is :ready(_, _) { return outcome }
-  usual else slower else panic("the planned move failed its safety check")
+  [:usual, :for_limits, :for_turns]
 }
 
 // Some row has to be exactly on the last key, and on each timed one.
@@ -73,6 +94,8 @@ fn refuse_fine_keys(shot: Shot, places: Places) {
 // Returns none if the rows fail their check once they're rounded to `places`, or fails if that's
 // down to a key.
 fn attempt(shot: Shot, course: Course, places: Places) -> Outcome? {
+  claim if succeeds and result is some(:too_soon(offer)) { is_offer_for(shot, offer.shot) }
+
   beats = schedule.workable_beats(shot, course)
   var keys = shot.keys
   for beat in beats[1..] {

@@ -478,14 +478,16 @@ test "those are the very least limits that are sure to be enough" {
     keys: [0, 500 * unit],
   }
 
-  expect Course(shot_of([axis]), places) succeeds
+  expect Course(shot_of([axis]), places, :for_limits) succeeds
   expect Course(
     shot_of([Axis { ..axis, max_speed: axis.max_speed - 1 }]),
     places,
+    :for_limits,
   ) fails LimitTooFine { axis: "track" }
   expect Course(
     shot_of([Axis { ..axis, max_acceleration: axis.max_acceleration - 1 }]),
     places,
+    :for_limits,
   ) fails LimitTooFine { axis: "track" }
 }
 
@@ -569,4 +571,13 @@ test "any shot is planned, once the keys that are named have been rounded" (seed
 
     break
   }
+}
+
+test "a quick motor is slowed if it would otherwise turn back too far short of a fine key" {
+  // At two steps a frame, the rows on both sides of the turn can be over a step short of it.
+  turn = F64(each(100..120)) + each(0.1, 0.4)
+  axes = [axis_of("track", 50.0, 50_000.0, [0.0, turn, 0.0])]
+  expect plan(shot_of(axes), 0) is :ready(_, _)
+  :too_soon(offer) = plan(shot_of(axes, [(2, 10)]), 0) else panic("it was accepted")
+  expect plan(offer.shot, 0) is :ready(_, _)
 }
