@@ -69,9 +69,8 @@ None.
   unwritten. So an offer is only sure to work with the same `--places`.
 - An axis goes straight on through a key if that's strictly between the keys on either side of it.
   So it stops at a repeated key, even if it then goes on the same way.
-- If that move's rows miss a finer key where an axis turns, or go beyond it, a slower one is tried
-  before the key is named. It has one of the last place less for each frame's top speed, and two
-  less for its acceleration.
+- If an axis turns or stops at a key with more places, the last move that's tried has one of the
+  last place less for each frame's top speed, and two less for its acceleration.
 - Rows miss a key where an axis turns if they turn back short of it by more than 3/16 of a frame's
   acceleration, or leave too little of a frame's travel to go by way of it.
 - One key is named for rounding at a time. If the usual move's rounded rows keep the limits and a
