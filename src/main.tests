@@ -60,6 +60,16 @@ test "the cue sheet takes the place of the rows on standard output, but not in a
   })
 }
 
+test "the report goes with the cue sheet, and names each motor in its turn" with scenarios {
+  axes = [axis_of("track", 2.0, 9.0, [0.0, 9.96]), axis_of("pan", 90.0, 10.0, [0.0, 99.6])]
+  with_tool(() => {
+    ran = run_command("- --cues", input: json_of(shot_of(axes, fps: 10)))
+    expect ran.exit_code == 0 and ran.stdout == "key,name,arrives,leaves\n1,,0,0\n2,,70,70\n"
+    expect ran.stderr.lines()[2..]
+      == ["0-20    pan acceleration", "20-50   track speed", "50-70   pan acceleration"]
+  })
+}
+
 test "a mark that comes too soon is refused with a frame that works, and nothing is written"
     with scenarios {
   with_tool(() => {
@@ -86,6 +96,7 @@ test "input that can't be used exits with 2" with scenarios {
   with_tool(() => {
     expect is_refused("x", "", `"x": no such file or folder`)
     expect is_refused("slide.json -o ./slide.json", "", "--out is the shot itself")
+    expect is_refused("slide.json --out ./slide.json", "", "--out is the shot itself")
     expect is_refused("-", slide.replace(`"track": 0, `, ""), `key 1: "track" has no position`)
     expect is_refused(
       "-",
@@ -106,6 +117,7 @@ test "rows that can't be written exit with 3" with scenarios {
     expect run_command("slide.json -o missing/rows.csv").exit_code == 3
     cued = run_command("slide.json --cues -o missing/rows.csv")
     expect cued.exit_code == 3 and cued.stdout == ""
+    expect cued.stderr.contains("couldn't write the rows")
   })
 }
 
@@ -312,6 +324,29 @@ test "a mark after a hold is refused with the least number that works" with scen
   })
 }
 
+test "only a shot with a hold or a `takes` has one mark moved further to spare the others"
+    with scenarios {
+  axes = [axis_of("track", 9.0, 1.0, [0.0, 3.0, 3.1, 3.6, 30.0])]
+  by_frames = shot_of(axes, [(1, 0), (2, 100), (3, 105)], fps: 10)
+  with_takes = shot_of(axes, [(1, 0), (2, 100)], fps: 10, takes: [(3, 5)])
+  with_tool(() => {
+    expect run_command("-", input: json_of(by_frames)) == CommandResult {
+      exit_code: 1,
+      stderr: `
+        crane: key 2 comes too soon at frame 0; frame 31 would work
+        crane: key 4 comes too soon at frame 105; frame 109 would work
+        crane: use all of these frames together
+
+        `,
+    }
+
+    expect run_command("-", input: json_of(with_takes)) == CommandResult {
+      exit_code: 1,
+      stderr: "crane: key 2 comes too soon at frame 0; frame 99 would work\n",
+    }
+  })
+}
+
 test "every row of a hold is exactly on its key" with scenarios {
   axes = [axis_of("track", 10.0, 100.0, [0.0, 1.0, 3.0])]
   asked = shot_of(axes, [(0, 1)], fps: 1, takes: [(1, 1), (2, 1)], holds: [(0, 1), (1, 2), (2, 1)])
@@ -375,6 +410,22 @@ test "every position has exactly the places that were asked for" with scenarios 
   rows = "frame,track,pan\n0,0.000,-5.000\n1,0.125,-4.500\n2,0.250,-4.000\n3,0.250,-4.000\n"
   asked = shot_of(axes, [(1, 1), (2, 2)], holds: [(2, 1)])
   with_tool(() => expect_rows(asked, 3, rows, "ends on frame 3,"))
+}
+
+test "fewer places change neither the header nor the report" with scenarios {
+  rows = `
+    frame,track,"pan, left"
+    0,0.00,5.00
+    1,0.25,3.00
+    2,1.00,-3.00
+    3,1.75,-9.00
+    4,2.00,-11.00
+
+    `
+  with_tool(() => {
+    expect run_command("slide.json --places 2")
+      == CommandResult { stdout: rows, stderr: slide_summary }
+  })
 }
 
 test "positions are rounded, and not cut off" with scenarios {
@@ -533,5 +584,24 @@ test "the key that's named for rounding is the one that the rows would go beyond
       `key 3: "track" has more decimal places than the rows, with --places 4`,
     )
     expect run_command("- --places 4", input: input.replace("3.01009", "3.0101")).exit_code == 0
+  })
+}
+
+test "a key at fault is named, though a limit is too small to plan again" with scenarios {
+  asked = shot_of([axis_of("track", 1.5, 1.0, [0.0, 0.0109, 0.0])], [(2, 2400)])
+  with_tool(() => {
+    expect is_refused(
+      "- --places 3",
+      json_of(asked),
+      `key 2: "track" has more decimal places than the rows, with --places 3`,
+    )
+  })
+}
+
+test "a turn that whole steps would miss is made by a slower move" with scenarios {
+  input = json_of(shot_of([axis_of("track", 50.0, 50_000.0, [0.0, 101.1, 0.0])]))
+  with_tool(() => {
+    ran = run_command("- --places 0 --out rows.csv", input: input)
+    expect ran.exit_code == 0 and ran.stdout == "" and ran.stderr.contains("ends on frame 187,")
   })
 }
