@@ -1,24 +1,14 @@
 // Finds the key to round in the shot, when its rounded rows fail their check.
+import ./fine_keys { KeyTooFine }
 import ./safety { Rows }
-import ./shot { Axis, Places, Position, Shot, fits }
-
-// No row can be exactly on this axis's position at the key.
-pub data KeyTooFine { key: Size, axis: Text }
-
-// Returns the keys with more places than the rows, but for those that the axis goes straight
-// through.
-pub fn fine_turns(shot: Shot, axis: Axis, places: Places) -> List<Int> {
-  List.filled_by(shot.keys.size, key => key).filter(key => {
-    not fits(axis.keys[key], places) and not shot.is_passed_between_rows(axis, key, places)
-  })
-}
+import ./shot { Axis, Position, Shot }
 
 // Returns a key where an axis turns or stops, and which its rows miss or go beyond. That's none if
 // the rows break a limit, since no key is then the whole trouble.
 pub fn key_at_fault(shot: Shot, rows: Rows) -> KeyTooFine? {
   var found = List<KeyTooFine>()
   for index, axis in shot.axes {
-    suspects = fine_turns(shot, axis, rows.places)
+    suspects = fine_keys.turns(shot, axis, rows.places)
     if suspects.is_empty() { continue }
 
     route = Route { axis, arrivals: rows.axis_arrivals[index], track: rows.tracks[index] }

@@ -2,9 +2,9 @@
 import cli
 import io
 import system
-import ./blame { KeyTooFine }
 import ./course { LimitTooFine }
 import ./cues
+import ./fine_keys { KeyTooFine }
 import ./planner
 import ./report
 import ./sheet

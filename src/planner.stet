@@ -1,12 +1,13 @@
 // Takes a shot all the way to a checked move.
-import ./blame { KeyTooFine }
+import ./blame
 import ./course { Course, Room }
+import ./fine_keys { KeyTooFine }
 import ./pacing
 import ./safety { SafeMove }
 import ./sampling
 import ./schedule
 import ./sharing
-import ./shot { Places, Shot, fits, is_offer_for, max_frame, max_places }
+import ./shot { Places, Shot, is_offer_for, max_frame, max_places }
 import ./stretches { Stretch }
 import ./timing { TooLong }
 
@@ -38,7 +39,7 @@ pub fn plan(shot: Shot, places: Places = max_places) -> Outcome {
   // A refusal comes with a safe move that differs only in having some marks later.
   claim if succeeds and result is :too_soon(offer) { is_offer_for(shot, offer.shot) }
 
-  refuse_fine_keys(shot, places)
+  if fine_keys.first_needing_row(shot, places) is some(fine) { fail fine }
 
   // The move is the one for nine places, unless rounding that one breaks a rule. Leaving room for
   // the rounding is slower. Even a safe offer waits for the slower moves, or numbers that were
@@ -74,21 +75,11 @@ pub fn plan(shot: Shot, places: Places = max_places) -> Outcome {
 
 fn rooms_to_try(shot: Shot, places: Places) -> List<Room> {
   if places == max_places { return [:usual] }
-  if shot.axes.all(axis => blame.fine_turns(shot, axis, places).is_empty()) {
+  if shot.axes.all(axis => fine_keys.turns(shot, axis, places).is_empty()) {
     return [:usual, :for_limits]
   }
 
   [:usual, :for_limits, :for_turns]
-}
-
-// Some row has to be exactly on the last key, and on each timed one.
-fn refuse_fine_keys(shot: Shot, places: Places) {
-  for key in 0..shot.keys.size {
-    if (shot.is_timed(key) or key == shot.keys.size - 1)
-        and shot.axes.first_where(axis => not fits(axis.keys[key], places)) is some(axis) {
-      fail KeyTooFine { key, axis: axis.name }
-    }
-  }
 }
 
 // Returns none if the rows fail their check once they're rounded to `places`, or fails if that's

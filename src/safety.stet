@@ -1,5 +1,6 @@
 // The last word on a move. The solver works in floats and only proposes rows. This module checks
 // them in exact integers, and is the only one that can make a SafeMove.
+import ./fine_keys
 import ./shot { Axis, Places, Position, Shot, fits, grain, max_places }
 
 // The arrival at a key is the first frame on which the crane has reached it. The positions are
@@ -148,7 +149,7 @@ fn is_in_step(shot: Shot, rows: Rows, index: Int, key: Int) -> Bool {
   (axis, own, arrival) = (shot.axes[index], rows.axis_arrivals[index][key], rows.arrivals[key])
   if own == arrival { return true }
 
-  shot.is_passed_between_rows(axis, key, rows.places)
+  fine_keys.kind_of(shot, axis, key, rows.places) is :straight
     and rows.tracks[index].get(if own < arrival { arrival - 1 } else { arrival }) is some(furthest)
     and 2 * (furthest - axis.keys[key]).abs() <= grain(rows.places)
 }

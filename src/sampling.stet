@@ -1,5 +1,6 @@
 // Works out every axis's position on every frame.
 import ./course { Course }
+import ./fine_keys
 import ./path { Cubic }
 import ./safety { Rows }
 import ./shot { Axis, Places, Position, Shot, fits, grain, max_places }
@@ -45,7 +46,7 @@ fn arrivals_of(shot: Shot, rows: Rows, index: Int) -> List<Size> {
   axis = shot.axes[index]
   var arrivals = rows.arrivals, from = 0
   for to in 1..arrivals.size {
-    if shot.is_passed_between_rows(axis, to, rows.places) { continue }
+    if fine_keys.kind_of(shot, axis, to, rows.places) is :straight { continue }
 
     way = rows.tracks[index][arrivals[from]..arrivals[to]]
     is_rising = axis.keys[from] < axis.keys[to]

@@ -113,13 +113,6 @@ pub fn Shot.is_timed(self, key: Int) -> Bool {
     or @keys[key].hold is not none
 }
 
-// No row can be on such a key, and none has to be: it isn't timed, and the axis goes straight on.
-pub fn Shot.is_passed_between_rows(self, axis: Axis, key: Int, places: Places) -> Bool {
-  if @is_timed(key) or key == axis.keys.size - 1 or fits(axis.keys[key], places) { return false }
-  (before, at, after) = (axis.keys[key - 1], axis.keys[key], axis.keys[key + 1])
-  before < at < after or before > at > after
-}
-
 // Returns the mark that the way to a timed key is slowed for, if any.
 pub fn Shot.mark_for(self, key: Int) -> Int? {
   if @keys[key].takes is not none { return key }
