@@ -1,6 +1,8 @@
 import math
 import random
+import ./rooms { LimitTooFine }
 import ./samples { axis_of, near_miss_shot, noisy_shot, random_shot, shot_of, ticks }
+import ./shot { Axis }
 
 fn quickest_seconds(shot: Shot) -> F64 {
   course = Course(shot)

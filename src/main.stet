@@ -2,11 +2,11 @@
 import cli
 import io
 import system
-import ./course { LimitTooFine }
 import ./cues
 import ./fine_keys { KeyTooFine }
 import ./planner
 import ./report
+import ./rooms { LimitTooFine }
 import ./sheet
 import ./shot { Places, Shot, max_frame, max_places }
 import ./shot_file { InvalidShot }

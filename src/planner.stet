@@ -1,8 +1,9 @@
 // Takes a shot all the way to a checked move.
 import ./blame
-import ./course { Course, Room }
+import ./course { Course }
 import ./fine_keys { KeyTooFine }
 import ./pacing
+import ./rooms
 import ./safety { SafeMove }
 import ./sampling
 import ./schedule
@@ -45,7 +46,7 @@ pub fn plan(shot: Shot, places: Places = max_places) -> Outcome {
   // the rounding is slower. Even a safe offer waits for the slower moves, or numbers that were
   // offered from one of those could be refused.
   var offer: SafeMove? = none, at_fault: KeyTooFine? = none
-  for room in rooms_to_try(shot, places) {
+  for room in rooms.to_try(shot, places) {
     invariant if offer is some(move) {
       is_offer_for(shot, move.shot)
         and move.rows.places == places
@@ -71,15 +72,6 @@ pub fn plan(shot: Shot, places: Places = max_places) -> Outcome {
 
   if take offer is some(move) { return :too_soon(move) }
   fail at_fault else panic("the planned move failed its safety check")
-}
-
-fn rooms_to_try(shot: Shot, places: Places) -> List<Room> {
-  if places == max_places { return [:usual] }
-  if shot.axes.all(axis => fine_keys.turns(shot, axis, places).is_empty()) {
-    return [:usual, :for_limits]
-  }
-
-  [:usual, :for_limits, :for_turns]
 }
 
 // Returns none if the rows fail their check once they're rounded to `places`, or fails if that's

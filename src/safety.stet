@@ -94,7 +94,7 @@ spec fn way_to(axis: Axis, arrivals: [Size], track: [Position], key: Int) -> Int
 // Most keys are passed between two rows, so those have to leave the motor time to go by way of it.
 // - The whole way from one row to the other is no more than the axis can travel in a frame.
 // - A key that's beyond both rows is near enough to turn back from. A motor can turn back from 1/8
-//   of a frame's acceleration, and the rounding that src/course.stet allows adds up to 1/16.
+//   of a frame's acceleration, and the rounding that src/rooms.stet allows adds up to 1/16.
 spec fn passes(axis: Axis, rate: Int, arrivals: [Size], track: [Position], key: Int) -> Bool {
   opaque
   0 <= key < arrivals.size and key < axis.keys.size and {
