@@ -1,7 +1,6 @@
 import random
 import ./cells { Bound }
 import ./path { Cubic }
-import ./rooms { LimitTooFine }
 import ./search { nearest }
 import ./samples {
   any_kind_of_shot, axis_of, coarse_shot, near_miss_shot, noisy_shot, random_shot, shot_of,

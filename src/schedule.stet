@@ -2,7 +2,7 @@
 import ./beat { Beat, KnownWays, Miss, Way, arrive, beats_of, first_miss, is_flexible, miss_of }
 import ./course { Course }
 import ./search { nearest_int }
-import ./shot { Frame, Key, Shot, max_frame }
+import ./shot { Frame, Key, Shot, max_frame, only_delays_marks }
 import ./timing { as_frame }
 import ./window { any_speed }
 
@@ -59,6 +59,22 @@ pub fn workable_beats(shot: Shot, course: Course) -> List<Beat> {
   }
 
   beats
+}
+
+// Returns the shot with each mark's number taken from its beat.
+pub fn with_numbers_of(shot: Shot, beats: [Beat]) -> Shot {
+  claim if are_no_earlier(shot, beats) { only_delays_marks(shot, result) }
+
+  var keys = shot.keys
+  for beat in beats[1..] {
+    match beat.way {
+      :until(frame) => keys[beat.key].frame = frame
+      :takes(frames) => keys[beat.key].takes = frames
+      :shared | :quickest => {}
+    }
+  }
+
+  Shot { ..shot, keys }
 }
 
 // Returns the least number for the second of `beats` with which no other mark has to change. That
