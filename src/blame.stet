@@ -43,6 +43,8 @@ fn Route.strays_at(self, key: Int) -> Bool {
 // If two rows leave the motor no time to go by way of the keys between them, it's the one of those
 // that's furthest beyond both.
 fn Route.missed_key(self, suspects: [Int], rate: Int) -> Int? {
+  require @arrivals.all(arrival => arrival < @track.size)  // These rows haven't been checked.
+
   unpassed = try safety.first_unpassed(@axis, rate, @arrivals, @track)
   suspects.filter(key => @arrivals[key] == @arrivals[unpassed]).max_by(key => {
     (before, after) = @offsets(key)

@@ -261,15 +261,7 @@ fn check_track(shot: Shot, arrivals: [Size], axis: Axis, track: [Position]) -> B
   last_key = arrivals.size - 1
   if track.size - 1 != arrivals[last_key] + shot.keys[last_key].frames_held() { return false }
   if track[0] != axis.keys[0] or track[track.size - 1] != axis.keys[last_key] { return false }
-
-  for frame in 0..track.size {
-    // A search from scratch doesn't always find this.
-    invariant every earlier in 0..frame {
-      is_within_limits_at(axis, shot.fps.units, track, earlier)
-    }
-
-    if not check_limits(axis, shot.fps.units, track, frame) { return false }
-  }
+  if not check_limits(axis, shot.fps.units, track) { return false }
 
   for key in 0..arrivals.size {
     if not check_approach(axis, arrivals, track, key) { return false }
@@ -292,15 +284,27 @@ fn check_track(shot: Shot, arrivals: [Size], axis: Axis, track: [Position]) -> B
 
 pub fn keeps_limits(shot: Shot, rows: Rows) -> Bool {
   for index, axis in shot.axes {
-    for frame in 0..rows.tracks[index].size {
-      if not check_limits(axis, shot.fps.units, rows.tracks[index], frame) { return false }
-    }
+    if not check_limits(axis, shot.fps.units, rows.tracks[index]) { return false }
   }
 
   true
 }
 
-fn check_limits(axis: Axis, rate: Int, track: [Position], frame: Int) -> Bool {
+fn check_limits(axis: Axis, rate: Int, track: [Position]) -> Bool {
+  require 0 < rate <= 1_000_000_000
+  claim result == every frame in 0..track.size { is_within_limits_at(axis, rate, track, frame) }
+
+  for frame in 0..track.size {
+    // A search from scratch doesn't always find this.
+    invariant every earlier in 0..frame { is_within_limits_at(axis, rate, track, earlier) }
+
+    if not check_limits_at(axis, rate, track, frame) { return false }
+  }
+
+  true
+}
+
+fn check_limits_at(axis: Axis, rate: Int, track: [Position], frame: Int) -> Bool {
   require 0 < rate <= 1_000_000_000, 0 <= frame < track.size
   claim result == is_within_limits_at(axis, rate, track, frame)
 
@@ -340,7 +344,7 @@ fn check_hold(axis: Axis, rate: Int, track: [Position], key: Int, from: Int, to:
 
 pub fn first_unpassed(axis: Axis, rate: Int, arrivals: [Size], track: [Position]) -> Size? {
   require 0 < rate <= 1_000_000_000, axis.keys.size == arrivals.size
-  require arrivals.all(arrival => arrival < track.size)
+  proved require every arrival in arrivals { arrival < track.size }
   claim (result is none)
     == every key in 0..arrivals.size { passes(axis, rate, arrivals, track, key) }
 
