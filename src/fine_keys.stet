@@ -12,7 +12,17 @@ pub type Kind =
   | straight   // The axis goes straight on through it, so it's always allowed.
   | turn       // The axis turns or stops there. It's allowed unless rows miss it or go beyond it.
 
+// No row can be on such a key, and none has to be: it isn't timed, and the axis goes straight on.
+pub spec fn is_passed_between_rows(shot: Shot, axis: Axis, key: Int, places: Places) -> Bool {
+  0 < key < axis.keys.size - 1 and key < shot.keys.size and {
+    (before, at, after) = (axis.keys[key - 1], axis.keys[key], axis.keys[key + 1])
+    not shot.is_timed(key) and not fits(at, places) and min(before, after) < at < max(before, after)
+  }
+}
+
 pub fn kind_of(shot: Shot, axis: Axis, key: Int, places: Places) -> Kind {
+  claim (result is :straight) == is_passed_between_rows(shot, axis, key, places)
+
   if fits(axis.keys[key], places) { return :not_fine }
   if shot.is_timed(key) or key == axis.keys.size - 1 { return :needs_row }
 

@@ -1,6 +1,6 @@
 // The last word on a move. The solver works in floats and only proposes rows. This module checks
 // them in exact integers, and is the only one that can make a SafeMove.
-import ./fine_keys
+import ./fine_keys { is_passed_between_rows }
 import ./shot { Axis, Places, Position, Shot, fits, grain, max_places }
 
 // The arrival at a key is the first frame on which the crane has reached it. The positions are
@@ -145,13 +145,17 @@ pub fn all_fit(tracks: [List<Position>], places: Places) -> Bool {
 
 // An axis reaches each key when the crane does, but for one that it passes between rows. That one
 // it may reach sooner or later, if only rounding keeps it on the other side in the meantime.
-fn is_in_step(shot: Shot, rows: Rows, index: Int, key: Int) -> Bool {
-  (axis, own, arrival) = (shot.axes[index], rows.axis_arrivals[index][key], rows.arrivals[key])
-  if own == arrival { return true }
-
-  fine_keys.kind_of(shot, axis, key, rows.places) is :straight
-    and rows.tracks[index].get(if own < arrival { arrival - 1 } else { arrival }) is some(furthest)
-    and 2 * (furthest - axis.keys[key]).abs() <= grain(rows.places)
+spec fn is_in_step(shot: Shot, rows: Rows, index: Int, key: Int) -> Bool {
+  shot.axes.get(index) is some(axis)
+    and rows.tracks.get(index) is some(track)
+    and rows.arrivals.get(key) is some(arrival)
+    and rows.axis_arrivals.get(index) is some(arrivals)
+    and arrivals.get(key) is some(own)
+    and if own != arrival {
+      is_passed_between_rows(shot, axis, key, rows.places)
+        and track.get(if own < arrival { arrival - 1 } else { arrival }) is some(furthest)
+        and 2 * (furthest - axis.keys[key]).abs() <= grain(rows.places)
+    }
 }
 
 pub spec fn is_safe_move(shot: Shot, rows: Rows) -> Bool {
@@ -180,7 +184,7 @@ pub fn approve(take shot: Shot, take rows: Rows) -> SafeMove? {
     }
 
     for key in 0..shot.keys.size {
-      if not is_in_step(shot, rows, index, key) { return none }
+      if not check_step(shot, rows, index, key) { return none }
     }
   }
 
@@ -368,4 +372,17 @@ pub fn first_unpassed(axis: Axis, rate: Int, arrivals: [Size], track: [Position]
   }
 
   none
+}
+
+fn check_step(shot: Shot, rows: Rows, index: Int, key: Int) -> Bool {
+  require 0 <= index < rows.tracks.size
+  claim result == is_in_step(shot, rows, index, key)
+
+  (axis, own, arrival) = (shot.axes[index], rows.axis_arrivals[index][key], rows.arrivals[key])
+  if own == arrival { return true }
+  if fine_keys.kind_of(shot, axis, key, rows.places) is not :straight { return false }
+
+  furthest =
+    rows.tracks[index].get(if own < arrival { arrival - 1 } else { arrival }) else return false
+  2 * (furthest - axis.keys[key]).abs() <= grain(rows.places)
 }
