@@ -1,6 +1,7 @@
 // Finds the key to round in the shot, when its rounded rows fail their check.
 import ./fine_keys { KeyTooFine }
-import ./safety { Rows }
+import ./rows { Rows }
+import ./safety
 import ./shot { Axis, Position, Shot }
 
 // Returns a key where an axis turns or stops, and which its rows miss or go beyond. That's none if
@@ -11,7 +12,7 @@ pub fn key_at_fault(shot: Shot, rows: Rows) -> KeyTooFine? {
     suspects = fine_keys.turns(shot, axis, rows.places)
     if suspects.is_empty() { continue }
 
-    route = Route { axis, arrivals: rows.axis_arrivals[index], track: rows.tracks[index] }
+    route = Route { axis, arrivals: rows.arrivals_of(shot, index), track: rows.tracks[index] }
     key = suspects.first_where(key => route.strays_at(key))
       else route.missed_key(suspects, shot.fps.units)
       else continue
@@ -23,7 +24,7 @@ pub fn key_at_fault(shot: Shot, rows: Rows) -> KeyTooFine? {
 }
 
 // One axis's rows. The keys that it's asked about are neither the first nor the last.
-data Route { axis: read Axis, arrivals: [Size], track: [Position] }
+data Route { axis: read Axis, arrivals: List<Size>, track: [Position] }
 
 // Returns how far above the key the rows on either side of it are.
 fn Route.offsets(self, key: Int) -> (Int, Int) {

@@ -1,6 +1,7 @@
 // The cue sheet, which says when the crane gets to each key and when it leaves.
 import csv
 import io
+import ./rows { own_arrivals }
 import ./safety { SafeMove }
 import ./shot { Key }
 
@@ -11,8 +12,7 @@ pub data Cue { arrives: Size, leaves: Size }
 // An axis has reached a key from its checked arrival on, and on the rows just before that which are
 // already on the key.
 spec fn has_reached(move: SafeMove, index: Int, key: Int, frame: Int) -> Bool {
-  move.rows.axis_arrivals.get(index) is some(arrivals)
-    and arrivals.get(key) is some(arrival)
+  own_arrivals(move.shot, move.rows, index).get(key) is some(arrival)
     and move.rows.tracks.get(index) is some(track)
     and move.shot.axes.get(index) is some(axis)
     and every later in frame..arrival { track.get(later) == axis.keys.get(key) }
@@ -45,11 +45,14 @@ spec fn are_cues_for(move: SafeMove, all: [Cue]) -> Bool {
 pub fn find(move: SafeMove) -> List<Cue> {
   claim result.size == move.shot.keys.size and are_cues_for(move, result)
 
+  own = List.filled_by(move.shot.axes.size, index => move.rows.arrivals_of(move.shot, index))
   var found = List<Cue>(), left = 0
   for key in 0..move.shot.keys.size {
     invariant left == if key == 0 { 0 } else { found[key - 1].leaves }
+    invariant found.size == key and are_cues_for(move, found)
+    invariant key == 0 or is_by_arrival(move, key - 1, found[key - 1].arrives)
 
-    cue = cue_for(move, key, left)
+    cue = cue_for(move, own, key, left)
     left = cue.leaves
     found.push(cue)
   }
@@ -59,29 +62,35 @@ pub fn find(move: SafeMove) -> List<Cue> {
 
 // The last axis to reach the key gets there on `frame` or later.
 spec fn is_by_arrival(move: SafeMove, key: Int, frame: Int) -> Bool {
-  any arrivals in move.rows.axis_arrivals {
-    arrivals.get(key) is some(arrival) and frame <= arrival
+  any index in 0..move.shot.axes.size {
+    own_arrivals(move.shot, move.rows, index).get(key) is some(arrival) and frame <= arrival
   }
 }
 
-fn cue_for(move: SafeMove, key: Size, left: Size) -> Cue {
+spec fn are_own_arrivals(move: SafeMove, own: [List<Size>]) -> Bool {
+  own.size == move.shot.axes.size
+    and every index, arrivals in own { arrivals == own_arrivals(move.shot, move.rows, index) }
+}
+
+fn cue_for(move: SafeMove, own: [List<Size>], key: Size, left: Size) -> Cue {
   require key < move.shot.keys.size
-  proved require is_by_arrival(move, key, left)
+  proved require are_own_arrivals(move, own), is_by_arrival(move, key, left)
   claim is_cue_for(move, key, left, result)
   claim is_by_arrival(move, key, result.arrives)
 
   arrives = if move.shot.is_timed(key) {
     move.rows.arrivals[key]
   } else {
-    first_frame_at(move, key, left)
+    first_frame_at(move, own, key, left)
   }
 
   Cue { arrives, leaves: arrives + move.shot.keys[key].frames_held() }
 }
 
 // Returns the first frame from `left` on by which every axis has reached the key.
-fn first_frame_at(move: SafeMove, key: Size, left: Size) -> Size {
+fn first_frame_at(move: SafeMove, own: [List<Size>], key: Size, left: Size) -> Size {
   require key < move.shot.keys.size
+  proved require are_own_arrivals(move, own)
   claim result >= left
   claim every index in 0..move.shot.axes.size { has_reached(move, index, key, result) }
   claim result == left
@@ -91,7 +100,7 @@ fn first_frame_at(move: SafeMove, key: Size, left: Size) -> Size {
   var arrives = left
   for index, axis in move.shot.axes {
     // The solver's arrival comes from floats, and the rows may be on the key before it.
-    var frame = move.rows.axis_arrivals[index][key]
+    var frame = own[index][key]
     while frame > arrives and move.rows.tracks[index][frame - 1] == axis.keys[key] { frame -= 1 }
     arrives = max(arrives, frame)
   }

@@ -1,16 +1,8 @@
 // The last word on a move. The solver works in floats and only proposes rows. This module checks
 // them in exact integers, and is the only one that can make a SafeMove.
 import ./fine_keys { is_passed_between_rows }
-import ./shot { Axis, Places, Position, Shot, fits, grain, max_places }
-
-// The arrival at a key is the first frame on which the crane has reached it. The positions are
-// already rounded to `places`, so what's checked is what's written.
-pub data Rows {
-  arrivals: List<Size>,
-  axis_arrivals: List<List<Size>>,  // Rounding can put an axis past a key a little early or late.
-  tracks: List<List<Position>>,
-  places: Places = max_places,
-}
+import ./rows { Rows, own_arrivals }
+import ./shot { Axis, Places, Position, Shot, fits, grain }
 
 pub type SafeMove { pub readonly shot: Shot, pub readonly rows: Rows }
   claim is_safe_move(@shot, @rows)
@@ -145,12 +137,10 @@ pub fn all_fit(tracks: [List<Position>], places: Places) -> Bool {
 
 // An axis reaches each key when the crane does, but for one that it passes between rows. That one
 // it may reach sooner or later, if only rounding keeps it on the other side in the meantime.
-spec fn is_in_step(shot: Shot, rows: Rows, index: Int, key: Int) -> Bool {
+spec fn is_in_step(shot: Shot, rows: Rows, index: Int, key: Int, own: Int) -> Bool {
   shot.axes.get(index) is some(axis)
     and rows.tracks.get(index) is some(track)
     and rows.arrivals.get(key) is some(arrival)
-    and rows.axis_arrivals.get(index) is some(arrivals)
-    and arrivals.get(key) is some(own)
     and if own != arrival {
       is_passed_between_rows(shot, axis, key, rows.places)
         and track.get(if own < arrival { arrival - 1 } else { arrival }) is some(furthest)
@@ -163,10 +153,10 @@ pub spec fn is_safe_move(shot: Shot, rows: Rows) -> Bool {
     and is_on_time(shot, rows.arrivals)
     and all_fit(rows.tracks, rows.places)
     and rows.tracks.size == shot.axes.size
-    and rows.axis_arrivals.size == shot.axes.size
     and every index, axis in shot.axes {
-      is_safe_track(shot, rows.axis_arrivals[index], axis, rows.tracks[index])
-        and every key in 0..shot.keys.size { is_in_step(shot, rows, index, key) }
+      own = own_arrivals(shot, rows, index)
+      is_safe_track(shot, own, axis, rows.tracks[index])
+        and every key in 0..shot.keys.size { is_in_step(shot, rows, index, key, own[key]) }
     }
 }
 
@@ -176,15 +166,14 @@ pub fn approve(take shot: Shot, take rows: Rows) -> SafeMove? {
 
   if not check_order(shot, rows.arrivals) or rows.tracks.size != shot.axes.size { return none }
   if not check_times(shot, rows.arrivals) or not all_fit(rows.tracks, rows.places) { return none }
-  if rows.axis_arrivals.size != shot.axes.size { return none }
   for index, axis in shot.axes {
-    own = rows.axis_arrivals[index]
+    own = rows.arrivals_of(shot, index)
     if not check_order(shot, own) or not check_track(shot, own, axis, rows.tracks[index]) {
       return none
     }
 
     for key in 0..shot.keys.size {
-      if not check_step(shot, rows, index, key) { return none }
+      if not check_step(shot, rows, index, key, own[key]) { return none }
     }
   }
 
@@ -201,8 +190,9 @@ pub proof fn no_key_is_skipped(move: SafeMove, index: Size, key: Size) {
   }
 
   spec track = move.rows.tracks[index]
-  spec arrival = move.rows.axis_arrivals[index][key]
-  prove passes(axis, move.shot.fps.units, move.rows.axis_arrivals[index], track, key)
+  spec own = own_arrivals(move.shot, move.rows, index)
+  spec arrival = own[key]
+  prove passes(axis, move.shot.fps.units, own, track, key)
 
   // The way from one row to the next through the key is a frame's travel at most, so one is near.
   prove 2 * (track[arrival] - axis.keys[key]).abs() * move.shot.fps.units <= axis.max_speed * 1000
@@ -374,11 +364,11 @@ pub fn first_unpassed(axis: Axis, rate: Int, arrivals: [Size], track: [Position]
   none
 }
 
-fn check_step(shot: Shot, rows: Rows, index: Int, key: Int) -> Bool {
+fn check_step(shot: Shot, rows: Rows, index: Int, key: Int, own: Size) -> Bool {
   require 0 <= index < rows.tracks.size
-  claim result == is_in_step(shot, rows, index, key)
+  claim result == is_in_step(shot, rows, index, key, own)
 
-  (axis, own, arrival) = (shot.axes[index], rows.axis_arrivals[index][key], rows.arrivals[key])
+  (axis, arrival) = (shot.axes[index], rows.arrivals[key])
   if own == arrival { return true }
   if fine_keys.kind_of(shot, axis, key, rows.places) is not :straight { return false }
 

@@ -1,9 +1,7 @@
 import ./samples { shot_of }
 import ./shot { Key, Limit }
 
-fn rows_of(arrivals: [Size], track: [Position]) -> Rows {
-  Rows { arrivals, axis_arrivals: [copy arrivals], tracks: [copy track] }
-}
+fn rows_of(arrivals: [Size], track: [Position]) -> Rows { Rows { arrivals, tracks: [copy track] } }
 
 // At 2 frames a second, this axis may move 3 ticks in a frame, and change that by 2.
 fn is_approved(
@@ -143,28 +141,38 @@ test "a position with more places than the rows are written with is rejected" {
   expect (approve(shot, rows) is not none) == (middle == -10 or places == 9)
 }
 
-// The rows have eight places, so they count tens of ticks. The axis reaches the middle key on frame
-// `own`, and the crane on `arrival`.
-fn is_rounding_approved(keys: [Position], track: [Position], arrival: Size, own: Size) -> Bool {
+// The rows have eight places, so they count tens of ticks. The crane's arrival at the middle key is
+// `arrival`.
+fn rounded_move(keys: [Position], track: [Position], arrival: Size) -> (Shot, Rows) {
   shot = shot_of([Axis { name: "track", max_speed: 99, max_acceleration: 99, keys }], fps: 1)
-  last = track.size - 1
-  rows = Rows { ..rows_of([0, own, last], track), arrivals: [0, arrival, last], places: 8 }
+  (shot, Rows { ..rows_of([0, arrival, track.size - 1], track), places: 8 })
+}
+
+fn is_rounding_approved(keys: [Position], track: [Position], arrival: Size) -> Bool {
+  (shot, rows) = rounded_move(keys, track, arrival)
   approve(shot, rows) is not none
 }
 
 test "rounding may put an axis past a key early or late, but nothing else may" {
   track: List<Position> = [0, 10, 20, 20, 30, 40]
   arrival = each(1..=5)
-  expect is_rounding_approved([0, 16, 40], track, arrival, 2) == (2 <= arrival <= 4)
-  expect is_rounding_approved([0, 24, 40], track, arrival, 4) == (2 <= arrival <= 4)
-  expect is_rounding_approved([0, 20, 40], track, arrival, 2) == (arrival == 2)
+  expect is_rounding_approved([0, 16, 40], track, arrival) == (2 <= arrival <= 4)
+  expect is_rounding_approved([0, 24, 40], track, arrival) == (2 <= arrival <= 4)
+
+  (shot, rows) = rounded_move([0, 20, 40], track, arrival)
+  expect rows.arrivals_of(shot, 0) == rows.arrivals
+  expect check_step(shot, rows, 0, 1, 2) == (arrival == 2)
 }
 
 test "an axis's own arrival has to be its first row past the key" {
+  track: List<Position> = [0, 10, 20, 20, 30, 40]
+  (shot, rows) = rounded_move([0, 16, 40], track, 3)
+  expect rows.arrivals_of(shot, 0) == [0, 2, 5]
+
   own = each(0..=5)
-  expect is_rounding_approved([0, 16, 40], [0, 10, 20, 20, 30, 40], 3, own) == (own == 2)
+  expect check_track(shot, [0, own, 5], shot.axes[0], track) == (own == 2)
 }
 
 test "rounding may not take an axis beyond a key at which it turns back" {
-  expect not is_rounding_approved([0, 16, 0], [0, 10, 20, 10, 0], each(1..=4), each(1..=4))
+  expect not is_rounding_approved([0, 16, 0], [0, 10, 20, 10, 0], each(1..=4))
 }

@@ -1,8 +1,7 @@
 // Works out every axis's position on every frame.
 import ./course { Course }
-import ./fine_keys
 import ./path { Cubic }
-import ./safety { Rows }
+import ./rows { Rows }
 import ./shot { Axis, Places, Position, Shot, fits, grain, max_places }
 import ./timing { Timing, total_frames }
 
@@ -16,7 +15,7 @@ pub fn sample(shot: Shot, course: Course, timings: [Timing], places: Places) -> 
   claim every track in result.tracks { track.size == total_frames(timings) + 1 }
 
   tracks = shot.axes.map(_ => List<Position>())
-  var rows = Rows { arrivals: [], axis_arrivals: [], tracks, places }
+  var rows = Rows { arrivals: [], tracks, places }
   for index, timing in timings {
     invariant has_rows(rows.tracks, shot, total_frames(timings[..index]))
 
@@ -36,28 +35,7 @@ pub fn sample(shot: Shot, course: Course, timings: [Timing], places: Places) -> 
     }
   }
 
-  rows.axis_arrivals = List.filled_by(shot.axes.size, index => arrivals_of(shot, rows, index))
   rows
-}
-
-// An axis reaches a key that it passes between rows on the first row that's past it. It goes one
-// way all the time from the last key of another kind to the next, so those bound the search.
-fn arrivals_of(shot: Shot, rows: Rows, index: Int) -> List<Size> {
-  axis = shot.axes[index]
-  var arrivals = rows.arrivals, from = 0
-  for to in 1..arrivals.size {
-    if fine_keys.kind_of(shot, axis, to, rows.places) is :straight { continue }
-
-    way = rows.tracks[index][arrivals[from]..arrivals[to]]
-    is_rising = axis.keys[from] < axis.keys[to]
-    for key in from + 1..to {
-      arrivals[key] = arrivals[from] + way.partition_point(at => (at < axis.keys[key]) == is_rising)
-    }
-
-    from = to
-  }
-
-  arrivals
 }
 
 fn rounded(position: Position, places: Places) -> Position {
