@@ -113,7 +113,8 @@ fn attempt(shot: Shot, places: Places, room: Room) -> Attempt {
 
   course = Course(shot, places, room) catch fine { return :limit_too_fine(fine) }
   (workable, timings) = solve(shot, course) catch TooLong(_) { return :too_long }
-  rows = sampling.sample(workable, course, timings, places)
+  var rows = sampling.sample(workable, course, timings)
+  rows.round_to(places)
   if blame.key_at_fault(workable, rows) is some(fine) { return :key_too_fine(fine) }
 
   move = safety.approve(workable, rows) else return :unsafe

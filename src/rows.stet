@@ -1,6 +1,6 @@
 // The rows that the solver proposes, and the frame on which each axis gets to each key in them.
 import ./fine_keys { is_passed_between_rows }
-import ./shot { Axis, Places, Position, Shot, max_places }
+import ./shot { Axis, Places, Position, Shot, fits, grain, max_places }
 
 // An *arrival* is the frame by which the solver has the crane on a key or past it. The rows may be
 // on the key sooner, if it's repeated or what's left to go is too little for them to show. The
@@ -10,6 +10,32 @@ pub data Rows {
   tracks: List<List<Position>>,  // for each axis, its position on each frame
   places: Places = max_places,
 }
+
+pub fn Rows.round_to(edit self, places: Places) {
+  require @places == max_places  // Rounding twice can give another number.
+  claim @places == places and @tracks.size == (old @tracks).size
+  claim every index, track in @tracks { track.size == (old @tracks)[index].size }
+
+  @places = places
+  if places == max_places { return }
+
+  for edit track in @tracks {
+    for edit position in track { position = rounded(position, places) }
+  }
+}
+
+fn rounded(position: Position, places: Places) -> Position {
+  // It's the nearest number that has that many places.
+  claim fits(result, places) and 2 * (result - position).abs() <= grain(places)
+
+  grains = position.mul_div(1, grain(places), :half_up) else panic("it's no larger than it was")
+  grains * grain(places)
+}
+
+expect rounded(1_249_999_999, 1) == 1_200_000_000
+expect rounded(-1_250_000_001, 1) == -1_300_000_000
+expect rounded(-499_999_999, 0) == 0
+expect rounded(999_999_999_999_999_999, each(0..9)) == 1_000_000_000_000_000_000
 
 // An axis's own arrivals are the crane's, but for the keys that it passes between rows. Rounding
 // can put it past those early or late, so it gets to each on its first row that's past it.

@@ -2,75 +2,61 @@
 import ./course { Course }
 import ./path { Cubic }
 import ./rows { Rows }
-import ./shot { Axis, Places, Position, Shot, fits, grain, max_places }
+import ./shot { Axis, Position, Shot }
 import ./timing { Timing, total_frames }
 
 spec fn has_rows(tracks: [List<Position>], shot: Shot, count: Int) -> Bool {
   tracks.size == shot.axes.size and every track in tracks { track.size == count }
 }
 
-// Each timing has to start where the one before it ends, and together they cover all the keys.
-pub fn sample(shot: Shot, course: Course, timings: [Timing], places: Places) -> Rows {
-  claim result.places == places
+// Returns the rows with nine places. Each timing has to start where the one before it ends, and
+// together they cover all the keys.
+pub fn sample(shot: Shot, course: Course, timings: [Timing]) -> Rows {
   claim every track in result.tracks { track.size == total_frames(timings) + 1 }
 
-  tracks = shot.axes.map(_ => List<Position>())
-  var rows = Rows { arrivals: [], tracks, places }
+  var draft = Draft { arrivals: [], tracks: shot.axes.map(_ => List<Position>()) }
   for index, timing in timings {
-    invariant has_rows(rows.tracks, shot, total_frames(timings[..index]))
+    invariant has_rows(draft.tracks, shot, total_frames(timings[..index]))
 
     for frame in 0..timing.frames {
-      invariant has_rows(rows.tracks, shot, total_frames(timings[..index]) + frame)
+      invariant has_rows(draft.tracks, shot, total_frames(timings[..index]) + frame)
 
-      add_row(edit rows, shot, course, timing, F64(frame))
+      draft.add_row(shot, course, timing, F64(frame))
     }
 
-    while rows.arrivals.size <= timing.to_key { rows.arrivals.push(rows.tracks[0].size) }
+    while draft.arrivals.size <= timing.to_key { draft.arrivals.push(draft.next_frame()) }
   }
 
-  add_key_row(edit rows, shot, shot.keys.size - 1)
-  if places < max_places {
-    for edit track in rows.tracks {
-      for edit position in track { position = rounded(position, places) }
-    }
-  }
-
-  rows
+  draft.add_key_row(shot, shot.keys.size - 1)
+  Draft { arrivals, tracks } = take draft
+  Rows { arrivals, tracks }
 }
 
-fn rounded(position: Position, places: Places) -> Position {
-  // It's the nearest number that has that many places.
-  claim fits(result, places) and 2 * (result - position).abs() <= grain(places)
+// The rows so far, and the arrivals at the keys that they've got to.
+data Draft { arrivals: List<Size>, tracks: List<List<Position>> }
 
-  grains = position.mul_div(1, grain(places), :half_up) else panic("it's no larger than it was")
-  grains * grain(places)
+fn Draft.next_frame(self) -> Size { @tracks[0].size }
+
+fn Draft.add_key_row(edit self, shot: Shot, key: Int) {
+  for index, axis in shot.axes { @tracks[index].push(axis.keys[key]) }
 }
 
-expect rounded(1_249_999_999, 1) == 1_200_000_000
-expect rounded(-1_250_000_001, 1) == -1_300_000_000
-expect rounded(-499_999_999, 0) == 0
-expect rounded(999_999_999_999_999_999, each(0..9)) == 1_000_000_000_000_000_000
-
-fn add_key_row(edit rows: Rows, shot: Shot, key: Int) {
-  for index, axis in shot.axes { rows.tracks[index].push(axis.keys[key]) }
-}
-
-fn add_row(edit rows: Rows, shot: Shot, course: Course, timing: Timing, time: F64) {
+fn Draft.add_row(edit self, shot: Shot, course: Course, timing: Timing, time: F64) {
   leg = course.leg(timing.from_key, timing.to_key)
-  if leg.cells.is_empty() { return add_key_row(edit rows, shot, timing.to_key) }
+  if leg.cells.is_empty() { return @add_key_row(shot, timing.to_key) }
 
   at = timing.cell_at(time)
-  frame = rows.tracks[0].size
-  while course.key_boundaries[rows.arrivals.size] <= course.key_boundaries[timing.from_key] + at {
-    rows.arrivals.push(frame)
+  frame = @next_frame()
+  while course.key_boundaries[@arrivals.size] <= course.key_boundaries[timing.from_key] + at {
+    @arrivals.push(frame)
   }
 
-  segment = rows.arrivals.size - 1
+  segment = @arrivals.size - 1
   share = (time - timing.times[at]) / (timing.times[at + 1] - timing.times[at])
   part = leg.cells[at].part_at(timing.profile[at], timing.profile[at + 1], share)
   for index, axis in shot.axes {
-    edit track = rows.tracks[index]
-    last = if rows.arrivals[segment] == frame { axis.keys[segment] } else { track[frame - 1] }
+    edit track = @tracks[index]
+    last = if @arrivals[segment] == frame { axis.keys[segment] } else { track[frame - 1] }
     track.push(position_at(axis, segment, course.segments[segment].axes[index], part, last))
   }
 }
