@@ -27,8 +27,7 @@ pub fn workable_beats(shot: Shot, course: Course) -> List<Beat> {
   claim if succeeds { are_no_earlier(shot, result) }
   claim terminates
 
-  // A shot that's timed by frames alone keeps the offers that it has always had.
-  var beats = beats_of(shot), at = 1, may_move_alone = not shot.has_only_frames()
+  var beats = beats_of(shot), at = 1, is_first_miss = true
   while at < beats.size {
     // Each pass delays a mark, which can only happen so often, or goes on to the next.
     invariant are_no_earlier(shot, beats)
@@ -40,20 +39,20 @@ pub fn workable_beats(shot: Shot, course: Course) -> List<Beat> {
         at += 1
       }
       some(:too_soon(least)) => {
-        alone = if may_move_alone {
+        alone = if is_first_miss and spares_other_marks(shot) {
           number_that_works_alone(course, beats[at - 1..], least)
         } else {
           none
         }
 
         beats[at].delay_to(alone else as_frame(least))
-        may_move_alone = false
+        is_first_miss = false
       }
       some(:too_late) => {
         late = at
         at = mark_to_delay(course, beats[..late + 1])
         beats[at].delay_to(number_to_slow_down(course, beats[at - 1..late + 1]))
-        may_move_alone = false
+        is_first_miss = false
       }
     }
   }
@@ -77,29 +76,41 @@ pub fn with_numbers_of(shot: Shot, beats: [Beat]) -> Shot {
   Shot { ..shot, keys }
 }
 
+// In a shot with a hold or a `takes`, a mark is offered more than its earliest if that lets all the
+// others stay. In any other shot it's offered its earliest, and they move too.
+fn spares_other_marks(shot: Shot) -> Bool { not shot.has_only_frames() }
+
+// A frame only matters much to a speed near the least and the most that a mark's number can be. So
+// every number this near to either is tried. Each such distance further in adds one to the step.
+const dense_band = 64
+
 // Returns the least number for the second of `beats` with which no other mark has to change. That
 // may be above `least`, which reaches it so fast that a later mark could be missed.
 fn number_that_works_alone(course: Course, beats: [Beat], least: Int) -> Frame? {
-  origin = if beats[1].way is :takes(_) { beats[0].departure() } else { 0 }
-  next_frame = 2 + (beats[2..].find_where(later => later.way is :until(_)) else beats.size - 2)
-  deadline = beats.get(next_frame)?.way.number() else max_frame
-  most = latest_arrival(beats[1..next_frame], deadline) - origin
+  Leeway { counted_from, most, next_frame } = leeway_of(beats)
   var failed = least - 1, known = KnownWays()
   while failed < most {
     invariant failed >= least - 1
     decreases most - failed
 
-    // A frame only matters much to a speed near the two ends, so the steps between are longer.
-    number = failed + 1 + min(failed - least, most - failed) / 64
-    (at, miss) = miss_with(course, beats, number, edit known) else return nearest_int(
-      failed + 1,
-      number,
-      tried => miss_with(course, beats, tried, edit known) is none,
-    )
+    number = failed + 1 + min(failed - least, most - failed) / dense_band
+    missed = miss_with(course, beats, number, edit known) else {
+      // One of the numbers that were stepped over may work too.
+      return nearest_int(
+        failed + 1,
+        number,
+        lower => miss_with(course, beats, lower, edit known) is none,
+      )
+    }
 
-    if at == 1 and miss is :too_late { return none }
-    is_doubtful = number == least or (at == next_frame and miss is :too_soon(_))
-    if is_doubtful and not might_work_alone(course, beats, origin + number, edit known) {
+    // The crane can't get to the mark itself this late, so it can't any later.
+    if missed.at == 1 and missed.miss is :too_late { return none }
+
+    // Ruling out all the higher numbers at once is slow. So it's only tried at the start, and when
+    // the next `frame` is left too little time, which a higher number seldom mends.
+    crowds_next_frame = missed.at == next_frame and missed.miss is :too_soon(_)
+    if (number == least or crowds_next_frame)
+        and not might_work_alone(course, beats, counted_from + number, edit known) {
       return none
     }
 
@@ -109,15 +120,31 @@ fn number_that_works_alone(course: Course, beats: [Beat], least: Int) -> Frame? 
   none
 }
 
-// Returns the last frame for the first of `beats` that leaves time for their holds and `takes`.
-fn latest_arrival(beats: [Beat], deadline: Frame) -> Int {
-  deadline - beats.sum(beat => beat.hold) - beats[1..].sum(beat => beat.way.number())
+// How far the second of some beats can be delayed by itself.
+data Leeway {
+  counted_from: Int,  // the frame that its number counts from
+  most: Int,          // its highest number that leaves time for the holds and `takes` after it
+  next_frame: Int,    // which beat has the `frame` that they have to fit before, if any has
 }
 
-fn miss_with(course: Course, beats: [Beat], number: Frame, edit known: KnownWays) -> (Int, Miss)? {
+fn leeway_of(beats: [Beat]) -> Leeway {
+  counted_from = if beats[1].way is :takes(_) { beats[0].departure() } else { 0 }
+  next_frame = 2 + (beats[2..].find_where(later => later.way is :until(_)) else beats.size - 2)
+  deadline = beats.get(next_frame)?.way.number() else max_frame
+  held = beats[1..next_frame].sum(beat => beat.hold)
+  taken = beats[2..next_frame].sum(beat => beat.way.number())
+  Leeway { counted_from, most: deadline - held - taken - counted_from, next_frame }
+}
+
+// `beats` are those that were tried, worked out up to the one that's missed, which is at `at`.
+data Missed { beats: List<Beat>, at: Int, miss: Miss }
+
+// Tries a higher number for the second of `beats`, and returns the first mark that's then missed.
+fn miss_with(course: Course, beats: [Beat], number: Frame, edit known: KnownWays) -> Missed? {
   var tried = copy beats
   tried[1].delay_to(number)
-  first_miss(course, edit tried, edit known)
+  (at, miss) = try first_miss(course, edit tried, edit known)
+  Missed { beats: tried, at, miss }
 }
 
 // Tries all the numbers for the second of `beats` at once, by pairing each of their speeds with
@@ -156,9 +183,9 @@ fn number_to_slow_down(course: Course, beats: [Beat]) -> Frame {
 
   var known = KnownWays()
   nearest_int(as_frame(beats[1].way.number() + 1), enough, number => {
-    var tried = copy beats
-    tried[1].delay_to(number)
-    (at, miss) = first_miss(course, edit tried, edit known) else return true
-    at == 1 or miss is :too_soon(_) or mark_to_delay(course, tried[..at + 1]) != 1
+    missed = miss_with(course, beats, number, edit known) else return true
+    missed.at == 1
+      or missed.miss is :too_soon(_)
+      or mark_to_delay(course, missed.beats[..missed.at + 1]) != 1
   })
 }
