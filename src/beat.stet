@@ -77,7 +77,7 @@ pub type KnownWays { by_key: Map<Size, (Beat, Beat)> }
 pub fn KnownWays.new() -> KnownWays { KnownWays { by_key: Map() } }
 
 // Returns what `arrive` would, if the way was met before from the same speeds in the same frames.
-fn KnownWays.arrive(self, from: Beat, to: Beat) -> Beat? {
+fn KnownWays.look_up(self, from: Beat, to: Beat) -> Beat? {
   (start, end) = try @by_key.get(to.key)
   is_same = start.windows == from.windows
     and start.can_be_later == from.can_be_later
@@ -88,10 +88,11 @@ fn KnownWays.arrive(self, from: Beat, to: Beat) -> Beat? {
   Beat { ..end, arrival: end.arrival + from.departure() - start.departure() }
 }
 
-// Goes on from the first of `beats` as far as the first that's missed, or else the last but one.
+// Goes on from the first of `beats`, and returns the first that's missed, which may be the last. On
+// the way it fills in how the crane arrives at each, but for the last, which nothing starts from.
 pub fn first_miss(course: Course, edit beats: [Beat], edit known: KnownWays) -> (Int, Miss)? {
   for at in 1..beats.size {
-    if known.arrive(beats[at - 1], beats[at]) is some(beat) {
+    if known.look_up(beats[at - 1], beats[at]) is some(beat) {
       beats[at] = beat
       continue
     }

@@ -30,6 +30,7 @@ pub fn Course.new(shot: Shot, places: Places = max_places, room: Room = :usual) 
 // A shared way may be given any number of frames, so the crane has to start it slowly enough to
 // stop a cell short of the hold. That costs it the braking distance of one very short cell.
 fn Course.leave_room_to_wait(edit self, shot: Shot) {
+  // Only the way to a hold is ever shared, so this spares such a shot a pass over all its cells.
   if shot.has_only_frames() { return }
 
   var caps = @fastest, from = 0
