@@ -39,7 +39,7 @@ fn time_way(course: Course, from: Beat, to: Beat, wanted: F64, exit: F64) -> Tim
   if to.way is :quickest {
     entry =
       nearest(wanted, from.window().high, entry => is_quick_enough(leg, entry, 0.0, F64(frames)))
-    return timing.flat_out_within(leg, from.key, to.key, entry, frames)
+    return timing.flat_out(leg, from.key, to.key, entry, given: frames)
   }
 
   profile = stretch(leg, F64(frames), from.window(), wanted, exit)

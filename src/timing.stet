@@ -36,11 +36,20 @@ pub fn times_along(leg: Leg, profile: [F64]) -> List<F64> {
   times
 }
 
-// Goes as fast as possible from `entry` to a stop, and rests for what's left of the last frame.
-pub fn flat_out(leg: Leg, from_key: Size, to_key: Size, entry: F64) -> Timing {
+// Goes as fast as possible from `entry` to a stop, and rests for what's left of the last frame. If
+// the entry was chosen to take `given` frames, it keeps to those despite a rounding error.
+pub fn flat_out(
+  leg: Leg,
+  from_key: Size,
+  to_key: Size,
+  entry: F64,
+  given: Frame? = none,
+) -> Timing {
   profile = leg.fastest(entry, 0.0)
   times = times_along(leg, profile)
-  Timing { from_key, to_key, frames: frame_after(times[leg.cells.size]), profile, times }
+  frames = given else frame_after(times[leg.cells.size])
+  if times[leg.cells.size] > F64(frames) { return exactly(leg, from_key, to_key, profile, frames) }
+  Timing { from_key, to_key, frames, profile, times }
 }
 
 // The profile has to take `frames`, apart from a rounding error, which this spreads over the leg.
@@ -55,20 +64,6 @@ pub fn exactly(
   var times = times_along(leg, profile)
   total = times[leg.cells.size]
   for edit time in times[1..] { time = time / total * F64(frames) }
-  Timing { from_key, to_key, frames, profile, times }
-}
-
-// Like `flat_out`, for an entry that's been chosen to take `frames`, or less than a frame under.
-pub fn flat_out_within(
-  leg: Leg,
-  from_key: Size,
-  to_key: Size,
-  entry: F64,
-  frames: Frame,
-) -> Timing {
-  profile = leg.fastest(entry, 0.0)
-  times = times_along(leg, profile)
-  if times[leg.cells.size] > F64(frames) { return exactly(leg, from_key, to_key, profile, frames) }
   Timing { from_key, to_key, frames, profile, times }
 }
 
