@@ -4,11 +4,12 @@ import io
 import system
 import ./cues
 import ./fine_keys { KeyTooFine }
-import ./planner
+import ./planner { Outcome }
 import ./report
 import ./rooms { LimitTooFine }
+import ./safety { SafeMove }
 import ./sheet
-import ./shot { Places, Shot, max_frame, max_places }
+import ./shot { Places, Shot, max_places }
 import ./shot_file { InvalidShot }
 import ./timing { TooLong }
 
@@ -101,7 +102,25 @@ claim never uses files except [files.read, io.save_or_print]
 claim never uses io.save_or_print except [sheet.write]
 claim never uses Stdout except [cli.read, cli.report, cues.print, sheet.write]
 
-fn read_shot(options: Options) -> Shot { shot_file.parse(open_shot(options).read_all()) }
+fn run(options: Options) {
+  asked = read_shot(options)
+  match plan_shot(asked, options.places) {
+    :ready(move, stretches) => {
+      write_move(move, options)
+      io.print_error(report.summary(move, stretches))
+    }
+    :too_soon(offer) => fail Failure.too_soon(report.refusal(asked, offer.shot).join("\n"))
+  }
+}
+
+fn read_shot(options: Options) -> Shot {
+  shot_file.parse(open_shot(options).read_all()) catch e {
+    fail Failure.bad_input(match e {
+      InvalidShot(invalid) => invalid.message
+      io.Error(reason) => "{reason}"
+    })
+  }
+}
 
 fn open_shot(options: Options) -> io.Reader {
   if options.shot.path() is some(path) {
@@ -120,42 +139,23 @@ fn refuse_to_overwrite(input: io.Stat, out: cli.File?) {
   }
 }
 
-fn run(options: Options) {
-  asked = read_shot(options) catch e {
+fn plan_shot(asked: Shot, places: Places) -> Outcome {
+  planner.plan(asked, places) catch e {
     fail Failure.bad_input(match e {
-      InvalidShot(invalid) => invalid.message
-      io.Error(reason) => "{reason}"
+      TooLong(_) => report.too_long()
+      KeyTooFine(fine) => report.key_too_fine(asked, fine, places)
+      LimitTooFine(fine) => report.limit_too_fine(fine, places)
     })
   }
+}
 
-  outcome = planner.plan(asked, options.places) catch e {
-    reason = match e {
-      TooLong(_) => fail Failure.bad_input("the move would run past frame {max_frame}")
-      KeyTooFine(fine) =>
-        "{asked.label(fine.key)}: \"{fine.axis}\" has more decimal places than the rows"
-      LimitTooFine(fine) =>
-        "axis \"{fine.axis}\": a limit is too small for the rows' precision at this frame rate"
-    }
-
-    hint = if options.places < max_places { ", with --places {options.places}" } else { "" }
-    fail Failure.bad_input("{reason}{hint}")
+fn write_move(move: SafeMove, options: Options) {
+  if options.out is not none or not options.cues {
+    sheet.write(move, options.out?.path()) catch e { fail Failure.write_failed("the rows: {e}") }
   }
 
-  match outcome {
-    :ready(move, stretches) => {
-      if options.out is not none or not options.cues {
-        sheet.write(move, options.out?.path()) catch e {
-          fail Failure.write_failed("the rows: {e}")
-        }
-      }
-
-      if options.cues {
-        cues.print(move) catch e { fail Failure.write_failed("the cue sheet: {e}") }
-      }
-
-      io.print_error(report.summary(move, stretches))
-    }
-    :too_soon(offer) => fail Failure.too_soon(report.refusal(asked, offer.shot).join("\n"))
+  if options.cues {
+    cues.print(move) catch e { fail Failure.write_failed("the cue sheet: {e}") }
   }
 }
 

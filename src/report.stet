@@ -1,8 +1,10 @@
 // What the operator is told.
 import unicode
 import ./cells { Bound }
+import ./fine_keys { KeyTooFine }
+import ./rooms { LimitTooFine }
 import ./safety { SafeMove }
-import ./shot { Shot, is_offer_for }
+import ./shot { Places, Shot, is_offer_for, max_frame, max_places }
 import ./stretches { Stretch }
 
 // Says how long the move is, and what holds back each stretch.
@@ -115,4 +117,20 @@ fn too_short_line(label: Str, frames: Int, more: Int) -> Text {
   claim result.ends_with("; {more} frames would work")
 
   "crane: {label} comes too soon after {frames} frames; {more} frames would work"
+}
+
+pub fn too_long() -> Text { "the move would run past frame {max_frame}" }
+
+pub fn key_too_fine(asked: Shot, fine: KeyTooFine, places: Places) -> Text {
+  subject = "{asked.label(fine.key)}: \"{fine.axis}\""
+  with_places_hint("{subject} has more decimal places than the rows", places)
+}
+
+pub fn limit_too_fine(fine: LimitTooFine, places: Places) -> Text {
+  reason = "a limit is too small for the rows' precision at this frame rate"
+  with_places_hint("axis \"{fine.axis}\": {reason}", places)
+}
+
+fn with_places_hint(message: Str, places: Places) -> Text {
+  if places < max_places { "{message}, with --places {places}" } else { message }
 }
