@@ -1,5 +1,4 @@
 import random
-import ./path
 import ./samples { near_miss_shot, noisy_shot, random_shot }
 import ./shot { Shot }
 

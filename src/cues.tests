@@ -1,31 +1,32 @@
 import random
 import ./planner
-import ./samples { axis_of, crowded_shot, shot_of, slow_slide, with_places, with_random_beats }
-import ./shot { Frame, Places }
+import ./samples { crowded_shot, on_track, slow_slide, with_places, with_random_beats }
+import ./shot { Places, Shot }
 
-fn arrivals_for(keys: [F64], marks: [(Int, Frame)]) -> List<Int> {
-  shot = shot_of([axis_of("track", 9.0, 1.0, keys)], marks, fps: 10)
+fn cued_frames(shot: Shot) -> List<Int> {
   :ready(move, _) = planner.plan(shot) else panic("the shot was refused")
   find(move).map(cue => Int(cue.arrives))
 }
 
 test "a key is cued on the first frame on which the crane has passed it" {
   // It passes 3 m after √6 = 2.45 s, and stops at 20 m after 2√20 = 8.94 s.
-  expect arrivals_for([0.0, 3.0, 20.0], []) == [0, 25, 90]
+  expect cued_frames(on_track(:textbook, [0.0, 3.0, 20.0])) == [0, 25, 90]
 }
 
 test "a key that a row is exactly on is cued on that row" {
   half = each(50..70)
-  expect arrivals_for([0.0, 1.5, 3.0], [(2, 2 * half)]) == [0, half, 2 * half]
+  expect cued_frames(on_track(:textbook, [0.0, 1.5, 3.0], [(2, 2 * half)])) == [0, half, 2 * half]
 }
 
 test "a repeated key is reached at once, unless it's a mark" {
-  expect arrivals_for([0.0, 0.0, 0.0, 3.0], [(2, 50), (3, 90)]) == [0, 0, 50, 90]
-  expect arrivals_for([0.0, 3.0, 3.0, 3.0], [(0, 5), (1, 70), (3, 100)]) == [5, 70, 70, 100]
+  expect cued_frames(on_track(:textbook, [0.0, 0.0, 0.0, 3.0], [(2, 50), (3, 90)]))
+    == [0, 0, 50, 90]
+  expect cued_frames(on_track(:textbook, [0.0, 3.0, 3.0, 3.0], [(0, 5), (1, 70), (3, 100)]))
+    == [5, 70, 70, 100]
 }
 
 test "a key that repeats a held one is reached when the hold ends" {
-  shot = shot_of([axis_of("track", 9.0, 1.0, [0.0, 3.0, 3.0])], fps: 10, holds: [(1, 20)])
+  shot = on_track(:textbook, [0.0, 3.0, 3.0], holds: [(1, 20)])
   :ready(move, _) = planner.plan(shot) else panic("it has no marks")
   expect find(move)[1..] == [Cue { arrives: 35, leaves: 55 }, Cue { arrives: 55, leaves: 55 }]
 }

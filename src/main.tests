@@ -1,10 +1,10 @@
 // These tests run the real main on a simulated machine.
 import csv
 import random
-import server/scenarios { CommandResult, check_all_or_nothing, run_command }
-import server/scenarios { read_file, write_file }
-import ./samples { axis_of, crane_axes, random_shot, shot_of, ticks, with_random_marks }
-import ./shot { Frame, Units }
+import server/scenarios { CommandResult, check_all_or_nothing, read_file, run_command, write_file }
+import ./samples { axis_of, crane_axes, on_track, random_shot, shot_of, ticks, with_names }
+import ./samples { with_random_marks }
+import ./shot { Units }
 
 const slide = `
   {"fps": 1,
@@ -264,18 +264,7 @@ test "a nearly still roll is exactly on each of its marks" with scenarios {
   })
 }
 
-// Returns a shot on an ordinary track, whose second key is the door and whose third is the balcony.
-fn door_shot(
-  keys: [F64],
-  marks: [(Int, Frame)] = [],
-  takes: [(Int, Frame)] = [],
-  holds: [(Int, Frame)] = [],
-) -> Shot {
-  var shot = shot_of([axis_of("track", 1.5, 1.0, keys)], marks, takes: takes, holds: holds)
-  shot.keys[1].name = "door"
-  shot.keys[2].name = "balcony"
-  shot
-}
+const door_and_balcony: [Str] = ["door", "balcony"]
 
 fn expect_cues(asked: Shot, lines: Str, last_frame: Int) {
   ran = run_command("- --cues", input: json_of(asked))
@@ -286,10 +275,8 @@ fn expect_cues(asked: Shot, lines: Str, last_frame: Int) {
 }
 
 test "with no frame to meet, each hold begins as soon as it can" with scenarios {
-  var asked = door_shot([0.0, 0.3, 1.1, 3.5], holds: [(0, 12), (2, 24), (3, 6)])
-  asked.keys[1].name = "post, left"
-  asked.keys[2].name = "door"
-  asked.keys[3].name = none
+  shot = on_track(:ordinary, [0.0, 0.3, 1.1, 3.5], holds: [(0, 12), (2, 24), (3, 6)])
+  asked = with_names(shot, ["post, left", "door"])
   with_tool(() => {
     expect_cues(asked, "1,,0,12\n2,\"post, left\",31,31\n3,door,63,87\n4,,162,168\n", 168)
   })
@@ -297,13 +284,14 @@ test "with no frame to meet, each hold begins as soon as it can" with scenarios 
 
 test "a hold stops the crane on the path that it would take without one" with scenarios {
   axes = crane_axes([0.0, 2.4, 3.5], [0.0, 0.0, 60.0], [0.0; 3])
-  var asked = shot_of(axes[..2], holds: [(1, 24)])
-  asked.keys[1].name = "door"
+  asked = with_names(shot_of(axes[..2], holds: [(1, 24)]), ["door"])
   with_tool(() => expect_cues(asked, "1,,0,0\n2,door,75,99\n3,,162,162\n", 162))
 }
 
 test "a `takes` counts from when the crane leaves the timed key before it" with scenarios {
-  asked = door_shot([0.0, 1.1, 3.5, 4.6], takes: [(2, 96), (3, 60)], holds: [(1, 24), (3, 12)])
+  shot =
+    on_track(:ordinary, [0.0, 1.1, 3.5, 4.6], takes: [(2, 96), (3, 60)], holds: [(1, 24), (3, 12)])
+  asked = with_names(shot, door_and_balcony)
   with_tool(() => {
     expect_cues(asked, "1,,0,0\n2,door,51,75\n3,balcony,171,171\n4,,231,243\n", 243)
     expect run_command("-", input: json_of(asked)).stderr.contains(`the hold at key 2 "door"`)
@@ -312,10 +300,11 @@ test "a `takes` counts from when the crane leaves the timed key before it" with 
 
 test "a mark after a hold is refused with the least number that works" with scenarios {
   keys = [0.0, 1.1, 3.5]
-  (asked, line) = each(
-    (door_shot(keys, [(2, 149)], holds: [(1, 24)]), "at frame 149; frame 150"),
-    (door_shot(keys, takes: [(2, 40)], holds: [(1, 24)]), "after 40 frames; 75 frames"),
+  (shot, line) = each(
+    (on_track(:ordinary, keys, [(2, 149)], holds: [(1, 24)]), "at frame 149; frame 150"),
+    (on_track(:ordinary, keys, takes: [(2, 40)], holds: [(1, 24)]), "after 40 frames; 75 frames"),
   )
+  asked = with_names(shot, door_and_balcony)
   with_tool(() => {
     expect run_command(each("-", "- --cues"), input: json_of(asked)) == CommandResult {
       exit_code: 1,
@@ -326,9 +315,9 @@ test "a mark after a hold is refused with the least number that works" with scen
 
 test "only a shot with a hold or a `takes` has one mark moved further to spare the others"
     with scenarios {
-  axes = [axis_of("track", 9.0, 1.0, [0.0, 3.0, 3.1, 3.6, 30.0])]
-  by_frames = shot_of(axes, [(1, 0), (2, 100), (3, 105)], fps: 10)
-  with_takes = shot_of(axes, [(1, 0), (2, 100)], fps: 10, takes: [(3, 5)])
+  keys = [0.0, 3.0, 3.1, 3.6, 30.0]
+  by_frames = on_track(:textbook, keys, [(1, 0), (2, 100), (3, 105)])
+  with_takes = on_track(:textbook, keys, [(1, 0), (2, 100)], takes: [(3, 5)])
   with_tool(() => {
     expect run_command("-", input: json_of(by_frames)) == CommandResult {
       exit_code: 1,
@@ -369,7 +358,8 @@ test "every row of a hold is exactly on its key" with scenarios {
 }
 
 test "the free ways before a frame share its spare frames in proportion" with scenarios {
-  asked = door_shot([0.0, 1.1, 3.5], [(2, 276)], holds: [(1, 24)])
+  shot = on_track(:ordinary, [0.0, 1.1, 3.5], [(2, 276)], holds: [(1, 24)])
+  asked = with_names(shot, door_and_balcony)
   with_tool(() => {
     expect_cues(asked, "1,,0,0\n2,door,102,126\n3,balcony,276,276\n", 276)
     expect run_command("-", input: json_of(asked)).stderr.lines()[2..] == [
@@ -383,7 +373,8 @@ test "the free ways before a frame share its spare frames in proportion" with sc
 test "a shot isn't refused because its even sharing can't be met" with scenarios {
   // The crane passes the balcony at 1.23 m/s or more, so the next 0.4 m can take only 9 frames.
   keys = [0.0, 1.1, 3.5, 3.9, 8.0]
-  asked = door_shot(keys, [(3, 300)], takes: [(2, 57), (4, 120)], holds: [(1, 0)])
+  shot = on_track(:ordinary, keys, [(3, 300)], takes: [(2, 57), (4, 120)], holds: [(1, 0)])
+  asked = with_names(shot, door_and_balcony)
   with_tool(() => {
     expect_cues(asked, "1,,0,0\n2,door,234,234\n3,balcony,291,291\n4,,300,300\n5,,420,420\n", 420)
   })
@@ -391,7 +382,7 @@ test "a shot isn't refused because its even sharing can't be met" with scenarios
 
 test "a move that would run on past frame ten million after its last mark is bad input"
     with scenarios {
-  asked = door_shot([0.0, 1.1, 3.5], [(1, 10_000_000)])
+  asked = with_names(on_track(:ordinary, [0.0, 1.1, 3.5], [(1, 10_000_000)]), door_and_balcony)
   with_tool(() => {
     expect is_refused("-", json_of(asked), "the move would run past frame 10000000")
   })
@@ -440,7 +431,7 @@ test "with no places there's no point, and zero has no minus sign" with scenario
 }
 
 test "nine places are the same as none given" with scenarios {
-  asked = shot_of([axis_of("track", 1.5, 1.0, [-1.123456789])], holds: [(0, 1)])
+  asked = on_track(:ordinary, [-1.123456789], holds: [(0, 1)])
   with_tool(() => {
     expect_rows(asked, 9, "frame,track\n0,-1.123456789\n1,-1.123456789\n", "the hold at key 1")
     expect run_command("slide.json --places 9") == run_command("slide.json")
@@ -448,7 +439,8 @@ test "nine places are the same as none given" with scenarios {
 }
 
 test "--places goes with --out and --cues" with scenarios {
-  input = json_of(door_shot([0.0, 1.1, 3.5], takes: [(1, 72), (2, 120)], holds: [(1, 24)]))
+  shot = on_track(:ordinary, [0.0, 1.1, 3.5], takes: [(1, 72), (2, 120)], holds: [(1, 24)])
+  input = json_of(with_names(shot, door_and_balcony))
   with_tool(() => {
     ran = run_command("- --places 6 --cues --out rows.csv", input: input)
     expect ran.exit_code == 0 and ran.stderr.contains("ends on frame 216,")
@@ -460,8 +452,7 @@ test "--places goes with --out and --cues" with scenarios {
 }
 
 test "a refusal offers a frame that works with the same places" with scenarios {
-  var asked = shot_of([axis_of("track", 1.5, 1.0, [0.0, 1.1])], [(1, 40)])
-  asked.keys[1].name = "door"
+  asked = with_names(on_track(:ordinary, [0.0, 1.1], [(1, 40)]), ["door"])
   (places, frame) = each((7, 51), (4, 53))
   with_tool(() => {
     ran = run_command("- --places {places}", input: json_of(asked))
@@ -485,7 +476,7 @@ test "any other number of places is bad input, and nothing is written" with scen
 }
 
 test "places that are too few for a limit or a mark are bad input" with scenarios {
-  input = json_of(door_shot([0.0, 1.12345, 3.5], [(1, 60)]))
+  input = json_of(with_names(on_track(:ordinary, [0.0, 1.12345, 3.5], [(1, 60)]), door_and_balcony))
   with_tool(() => {
     expect is_refused(
       "- --places 4 --out old.csv",
@@ -501,13 +492,8 @@ test "places that are too few for a limit or a mark are bad input" with scenario
   })
 }
 
-// Returns a shot on a track whose step can change by 3.47 thousandths in a frame.
-fn brisk_shot(keys: [F64], marks: [(Int, Frame)]) -> Shot {
-  shot_of([axis_of("track", 1.5, 2.0, keys)], marks)
-}
-
 test "a slow move goes straight through a key that has more places than its rows" with scenarios {
-  input = json_of(brisk_shot([0.0, 0.6667, 1.0], [(2, 120)]))
+  input = json_of(on_track(:brisk, [0.0, 0.6667, 1.0], [(2, 120)]))
   with_tool(() => {
     ran = run_command("- --places 3 --cues --out rows.csv", input: input)
     expect ran.exit_code == 0 and ran.stderr.contains("ends on frame 120,")
@@ -552,7 +538,7 @@ test "whole steps cost a motor only the part of its top speed that's beyond a wh
 
 test "a motor that can change its step by only three of the last place gets an offer"
     with scenarios {
-  asked = brisk_shot([0.0, 1.1], [(1, 30)])
+  asked = on_track(:brisk, [0.0, 1.1], [(1, 30)])
   with_tool(() => {
     ran = run_command("- --places 3", input: json_of(asked))
     expect ran == CommandResult {
@@ -575,8 +561,7 @@ test "an ordinary track gets its rows with four places at 60 fps" with scenarios
 }
 
 test "the key that's named for rounding is the one that the rows would go beyond" with scenarios {
-  axes = [axis_of("track", 1.5, 1.0, [0.0, 1.23456, 3.01009, 0.0])]
-  input = json_of(shot_of(axes, [(3, 2400)]))
+  input = json_of(on_track(:ordinary, [0.0, 1.23456, 3.01009, 0.0], [(3, 2400)]))
   with_tool(() => {
     expect is_refused(
       "- --places 4",
@@ -588,7 +573,7 @@ test "the key that's named for rounding is the one that the rows would go beyond
 }
 
 test "a key at fault is named, though a limit is too small to plan again" with scenarios {
-  asked = shot_of([axis_of("track", 1.5, 1.0, [0.0, 0.0109, 0.0])], [(2, 2400)])
+  asked = on_track(:ordinary, [0.0, 0.0109, 0.0], [(2, 2400)])
   with_tool(() => {
     expect is_refused(
       "- --places 3",

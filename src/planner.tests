@@ -1,14 +1,11 @@
 import random
 import ./cells { Bound }
 import ./path { Cubic }
+import ./samples { any_kind_of_shot, axis_of, coarse_shot, crowded_shot, near_miss_shot }
+import ./samples { noisy_shot, on_track, random_shot, shot_of, slow_slide, stepping_shot, ticks }
+import ./samples { with_places, with_places_where_needed, with_random_beats, with_random_marks }
 import ./search { nearest }
-import ./samples {
-  any_kind_of_shot, axis_of, coarse_shot, near_miss_shot, noisy_shot, random_shot, shot_of,
-}
-import ./samples { crowded_shot, ticks, with_places, with_random_beats, with_random_marks }
-import ./samples { slow_slide, stepping_shot, with_places_where_needed }
 import ./shot { Axis, Frame, Key, Position }
-import ./timing { TooLong }
 
 // `plan` checks its own rows against the limits, the marks and the keys, and panics if they fail.
 // So a test that only calls it still tests those rules.
@@ -18,9 +15,7 @@ fn move_for(shot: Shot) -> SafeMove {
   move
 }
 
-fn track_for(keys: [F64], marks: [(Int, Frame)]) -> List<Int> {
-  move_for(shot_of([axis_of("track", 2.0, 1.0, keys)], marks)).rows.tracks[0].map(at => Int(at))
-}
+fn positions_in(shot: Shot) -> List<Int> { move_for(shot).rows.tracks[0].map(at => Int(at)) }
 
 test "a straight move follows the textbook's parabolas, and ends on the next whole frame" {
   move = move_for(shot_of([axis_of("track", 9.0, 1.0, [0.0, 3.9])], fps: 2))
@@ -89,20 +84,21 @@ test "a `takes` gives the same rows as the frame that it comes to" {
 }
 
 test "a mark on the last key plays the quickest move slowly" {
-  (slow, slower) = (track_for([0.0, 3.0], [(1, 100)]), track_for([0.0, 3.0], [(1, 300)]))
+  slow = positions_in(on_track(:fast, [0.0, 3.0], [(1, 100)]))
+  slower = positions_in(on_track(:fast, [0.0, 3.0], [(1, 300)]))
   expect (slow.size, slower.size) == (101, 301)
   expect (slow[25] - ticks(0.375)).abs() < 1000
   for frame, position in slow { expect (position - slower[3 * frame]).abs() <= 1 }
 }
 
 test "the crane holds still until a mark on the first key, and between marks on a repeated key" {
-  track = track_for([1.0, 2.0, 2.0, 0.0], [(0, 10), (1, 70), (2, 100)])
+  track = positions_in(on_track(:fast, [1.0, 2.0, 2.0, 0.0], [(0, 10), (1, 70), (2, 100)]))
   expect track[..11].all(at => at == ticks(1.0)) and track[11] > ticks(1.0)
   expect track[70..101].all(at => at == ticks(2.0)) and track[101] < ticks(2.0)
 }
 
 test "the crane doesn't stop at a mark that it can pass" {
-  track = track_for([0.0, 3.0, 6.0], [(1, 120), (2, 240)])
+  track = positions_in(on_track(:fast, [0.0, 3.0, 6.0], [(1, 120), (2, 240)]))
   expect track[121] - track[120] > ticks(3.0 / 120.0)
 }
 
@@ -310,7 +306,7 @@ test "without marks, every stretch names a motor, and the rows show it at its li
 }
 
 test "a change of pace at a mark is gentle when there's time" {
-  track = track_for([0.0, 3.0, 9.0], [(1, 240), (2, 480)])
+  track = positions_in(on_track(:fast, [0.0, 3.0, 9.0], [(1, 240), (2, 480)]))
   for frame in 1..480 {
     change = track[frame + 1] - 2 * track[frame] + track[frame - 1]
     expect change.abs() * 24 * 24 < ticks(0.3)
@@ -325,12 +321,8 @@ test "keys that nearly touch are passed at speed, late in a very long leg" {
   expect plan(shot_of([axis], [(2, 3910420), (4, 3910420)])) is :too_soon(_)
 }
 
-fn slide(keys: [F64], marks: [(Int, Frame)] = [], holds: [(Int, Frame)] = []) -> Shot {
-  shot_of([axis_of("track", 1.5, 1.0, keys)], marks, holds: holds)
-}
-
 test "a move with time to spare is the one for nine places, rounded" {
-  (shot, places) = (slide([0.0, 1.1, -3.5], [(1, 100), (2, 400)]), each(4..9))
+  (shot, places) = (on_track(:ordinary, [0.0, 1.1, -3.5], [(1, 100), (2, 400)]), each(4..9))
   :ready(move, _) = plan(shot, places) else panic("it has time to spare")
   exact = move_for(shot).rows.tracks[0]
   expect move.rows.tracks[0].size == exact.size
@@ -342,35 +334,39 @@ test "a move with time to spare is the one for nine places, rounded" {
 test "a move that rounding would take over a limit is slowed" {
   // A step may change by 17.4 of the fourth place. With 16, 1.1 m takes 2√(11,000 / 16) = 52.4.
   (places, last_frame) = each((9, 51), (6, 51), (4, 53))
-  expect plan(slide([0.0, 1.1]), places) is :ready(move, _) and move.last_frame() == last_frame
+  expect plan(on_track(:ordinary, [0.0, 1.1]), places) is :ready(move, _)
+    and move.last_frame() == last_frame
 }
 
 test "a mark that rounding would take over a limit is refused with a frame that works" {
-  expect plan(slide([0.0, 1.1], [(1, 51)])) is :ready(_, _)
-  :too_soon(offer) = plan(slide([0.0, 1.1], [(1, each(40, 51))]), 4) else panic("it was accepted")
+  expect plan(on_track(:ordinary, [0.0, 1.1], [(1, 51)])) is :ready(_, _)
+  asked = on_track(:ordinary, [0.0, 1.1], [(1, each(40, 51))])
+  :too_soon(offer) = plan(asked, 4) else panic("it was accepted")
   expect offer.shot.keys[1].frame == 53
   expect plan(offer.shot, 4) is :ready(move, _) and move.rows == offer.rows
 }
 
 test "places that are too few for a limit are refused, unless the rounded rows keep it anyway" {
-  expect plan(slide([0.0, 1.0]), each(0..=3)) fails LimitTooFine { axis: "track" }
-  expect plan(slide([0.0, 0.01], [(1, 240)]), 3) is :ready(_, _)
-  expect plan(slide([0.0, 0.001], [(1, 0)]), 3) is :too_soon(_)
+  expect plan(on_track(:ordinary, [0.0, 1.0]), each(0..=3)) fails LimitTooFine { axis: "track" }
+  expect plan(on_track(:ordinary, [0.0, 0.01], [(1, 240)]), 3) is :ready(_, _)
+  expect plan(on_track(:ordinary, [0.0, 0.001], [(1, 0)]), 3) is :too_soon(_)
 }
 
 test "a key that a row has to be on is refused if it has too many places" {
   keys = [0.0, 0.50001, 1.00001, 2.0]
-  expect plan(slide(keys, [(2, 90)]), 4) fails KeyTooFine { key: 2, axis: "track" }
-  expect plan(slide(keys, holds: [(2, 0)]), 4) fails KeyTooFine { key: 2, axis: "track" }
-  expect plan(slide(keys[1..]), 4) fails KeyTooFine { key: 0, axis: "track" }
-  expect plan(slide(keys[..3]), 4) fails KeyTooFine { key: 2, axis: "track" }
-  expect plan(slide(keys, [(2, 90)]), 5) is :ready(_, _)
+  expect plan(on_track(:ordinary, keys, [(2, 90)]), 4) fails KeyTooFine { key: 2, axis: "track" }
+  held = on_track(:ordinary, keys, holds: [(2, 0)])
+  expect plan(held, 4) fails KeyTooFine { key: 2, axis: "track" }
+  expect plan(on_track(:ordinary, keys[1..]), 4) fails KeyTooFine { key: 0, axis: "track" }
+  expect plan(on_track(:ordinary, keys[..3]), 4) fails KeyTooFine { key: 2, axis: "track" }
+  expect plan(on_track(:ordinary, keys, [(2, 90)]), 5) is :ready(_, _)
 }
 
 test "any other key may have more places, unless a rounded row would go beyond it" {
-  expect plan(slide([0.0, 0.50001, 1.00001, 2.0]), 4) is :ready(_, _)
-  expect plan(slide([0.0, 1.00001, 0.0], [(2, 2000)]), 4) is :ready(_, _)
-  expect plan(slide([0.0, 0.99999, 0.0], [(2, 2000)]), 4) fails KeyTooFine { key: 1, axis: "track" }
+  expect plan(on_track(:ordinary, [0.0, 0.50001, 1.00001, 2.0]), 4) is :ready(_, _)
+  expect plan(on_track(:ordinary, [0.0, 1.00001, 0.0], [(2, 2000)]), 4) is :ready(_, _)
+  overshot = on_track(:ordinary, [0.0, 0.99999, 0.0], [(2, 2000)])
+  expect plan(overshot, 4) fails KeyTooFine { key: 1, axis: "track" }
 }
 
 test "with any places that the keys fit, marks are met or their offers are" (seed: u32) {
@@ -540,9 +536,10 @@ test "a key that the rows would turn back too far short of is named" {
 }
 
 test "a limit isn't blamed if the rounded rows keep it, and only a key is at fault" {
-  expect plan(slide([0.0, 0.0109, 0.0], [(2, 2400)]), 3) fails KeyTooFine { key: 1, axis: "track" }
-  expect plan(slide([0.0, 0.011, 0.0], [(2, 2400)]), 3) is :ready(_, _)
-  expect plan(slide([0.0, 1.0109, 0.0]), 3) fails LimitTooFine { axis: "track" }
+  overshot = on_track(:ordinary, [0.0, 0.0109, 0.0], [(2, 2400)])
+  expect plan(overshot, 3) fails KeyTooFine { key: 1, axis: "track" }
+  expect plan(on_track(:ordinary, [0.0, 0.011, 0.0], [(2, 2400)]), 3) is :ready(_, _)
+  expect plan(on_track(:ordinary, [0.0, 1.0109, 0.0]), 3) fails LimitTooFine { axis: "track" }
 }
 
 test "any shot is planned, once the keys that are named have been rounded" (seed: u32) {

@@ -1,7 +1,7 @@
 import random
 import ./planner
-import ./samples { axis_of, coarse_shot, crane_axes, noisy_shot, random_shot, shot_of }
-import ./samples { ticks, with_random_beats, with_random_marks }
+import ./samples { axis_of, coarse_shot, crane_axes, noisy_shot, random_shot, shot_of, ticks }
+import ./samples { with_random_beats, with_random_marks }
 
 fn lines_for(shot: Shot) -> List<Text> {
   text = match planner.plan(shot) {

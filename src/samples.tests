@@ -38,6 +38,32 @@ pub fn shot_of(
   Shot { fps, axes, keys }
 }
 
+// Straight tracks, with their limits in m/s and m/s².
+pub table Track | speed: F64 | acceleration: F64 | fps: FrameRate {
+  ordinary      | 1.5        | 1.0               | 24
+  brisk         | 1.5        | 2.0               | 24  // Its step can change by 3.47 mm in a frame.
+  fast          | 2.0        | 1.0               | 24
+  textbook      | 9.0        | 1.0               | 10  // Its times are easy to work out by hand.
+}
+
+pub fn on_track(
+  track: Track,
+  keys: [F64],
+  marks: [(Int, Frame)] = [],
+  takes: [(Int, Frame)] = [],
+  holds: [(Int, Frame)] = [],
+) -> Shot {
+  axis = axis_of("track", track.speed, track.acceleration, keys)
+  shot_of([axis], marks, track.fps, takes, holds)
+}
+
+// Names the keys from the second on.
+pub fn with_names(shot: Shot, names: [Str]) -> Shot {
+  var keys = shot.keys
+  for index, name in names { keys[index + 1].name = name }
+  Shot { ..shot, keys }
+}
+
 // Returns a shot without marks. Its axes often pause, turn back or barely move, and some of its
 // keys are repeated.
 pub fn random_shot(edit rng: random.Rng) -> Shot {

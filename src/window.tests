@@ -1,10 +1,8 @@
 import ./course { Course }
-import ./samples { axis_of, shot_of }
+import ./samples { on_track }
 
-// The second leg is 0.1 m of a straight track, with limits of 9 m/s and 1 m/s², at 10 fps.
-fn short_leg_course() -> Course {
-  Course(shot_of([axis_of("track", 9.0, 1.0, [0.0, 5.0, 5.1, 20.0])], fps: 10))
-}
+// The second leg is 0.1 m long.
+fn short_leg_course() -> Course { Course(on_track(:textbook, [0.0, 5.0, 5.1, 20.0])) }
 
 fn in_meters_a_second(energy: F64) -> F64 { energy.sqrt() * 20.0 * 10.0 }
 
