@@ -1,12 +1,9 @@
 import random
-import ./planner
+import ./plans { move_for, move_or_offer }
 import ./samples { crowded_shot, on_track, slow_slide, with_places, with_random_beats }
 import ./shot { Places, Shot }
 
-fn cued_frames(shot: Shot) -> List<Int> {
-  :ready(move, _) = planner.plan(shot) else panic("the shot was refused")
-  find(move).map(cue => Int(cue.arrives))
-}
+fn cued_frames(shot: Shot) -> List<Int> { find(move_for(shot)).map(cue => Int(cue.arrives)) }
 
 test "a key is cued on the first frame on which the crane has passed it" {
   // It passes 3 m after √6 = 2.45 s, and stops at 20 m after 2√20 = 8.94 s.
@@ -27,8 +24,8 @@ test "a repeated key is reached at once, unless it's a mark" {
 
 test "a key that repeats a held one is reached when the hold ends" {
   shot = on_track(:textbook, [0.0, 3.0, 3.0], holds: [(1, 20)])
-  :ready(move, _) = planner.plan(shot) else panic("it has no marks")
-  expect find(move)[1..] == [Cue { arrives: 35, leaves: 55 }, Cue { arrives: 55, leaves: 55 }]
+  expect find(move_for(shot))[1..]
+    == [Cue { arrives: 35, leaves: 55 }, Cue { arrives: 55, leaves: 55 }]
 }
 
 test "on a track that only goes forward, the cues can be read off the rows" (seed: u32) {
@@ -43,9 +40,7 @@ test "and so they can with fewer places" (seed: u32) {
 
 fn check_cues(edit rng: random.Rng, places: Places) {
   drawn = with_places(crowded_shot(edit rng), places)
-  move = match planner.plan(with_random_beats(edit rng, drawn), places) {
-    :ready(move, _) | :too_soon(move) => move
-  }
+  move = move_or_offer(with_random_beats(edit rng, drawn), places)
 
   track = move.rows.tracks[0]
   for index, cue in find(move) {
@@ -64,9 +59,7 @@ test "a key with more places than the rows is cued on the first that every axis 
 ) {
   var rng = random.new(seed)
   shot = slow_slide(edit rng)
-  move = match planner.plan(shot, 4) {
-    :ready(move, _) | :too_soon(move) => move
-  }
+  move = move_or_offer(shot, 4)
 
   for key, cue in find(move) {
     reached = List.filled_by(shot.axes.size, axis => {

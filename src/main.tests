@@ -2,6 +2,7 @@
 import csv
 import random
 import server/scenarios { CommandResult, check_all_or_nothing, read_file, run_command, write_file }
+import ./plans { move_for }
 import ./samples { axis_of, crane_axes, on_track, random_shot, shot_of, ticks, with_names }
 import ./samples { with_random_marks }
 import ./shot { Units }
@@ -175,7 +176,7 @@ test "a drawn shot's file has a row for each frame, at once or with the frames t
     saved = read_file("old.csv") else panic("the file was there before")
     expect saved == run_command("-", input: json_of(asked)).stdout
 
-    :ready(move, _) = planner.plan(asked) else panic("the command accepted it")
+    move = move_for(asked)
     rows = csv.rows(saved, ',')
     expect rows[0] == ["frame"] + asked.axes.map(axis => axis.name)
     expect rows.size == move.last_frame() + 2
@@ -197,7 +198,7 @@ fn expect_last_frame(asked: Shot, frame: Int) {
 
 test "noise on a still roll changes neither the framing nor the timing" with scenarios {
   axes = crane_axes([0.0, 2.0, 3.0, 8.0], [0.0, 0.0, 90.0, 80.0], [0.0, each(0.0, 1e-6), 0.0, 0.0])
-  :ready(move, _) = planner.plan(shot_of(axes)) else panic("it has no marks")
+  move = move_for(shot_of(axes))
   (track, pan) = (move.rows.tracks[0], move.rows.tracks[1])
   frame = track.find_where(at => at >= ticks(2.46)) else panic("the track goes on to 8")
   expect pan[frame - 1] < ticks(29.0) < pan[frame]

@@ -1,19 +1,12 @@
 import random
 import ./cells { Bound }
 import ./path { Cubic }
+import ./plans { check_any_offer, check_met_or_offered, move_for, move_or_offer, rounded_tracks }
 import ./samples { any_kind_of_shot, axis_of, coarse_shot, crowded_shot, near_miss_shot }
 import ./samples { noisy_shot, on_track, random_shot, shot_of, slow_slide, stepping_shot, ticks }
 import ./samples { with_places, with_places_where_needed, with_random_beats, with_random_marks }
 import ./search { nearest }
 import ./shot { Axis, Frame, Key, Position }
-
-// `plan` checks its own rows against the limits, the marks and the keys, and panics if they fail.
-// So a test that only calls it still tests those rules.
-
-fn move_for(shot: Shot) -> SafeMove {
-  :ready(move, _) = plan(shot) else panic("the shot was refused")
-  move
-}
 
 fn positions_in(shot: Shot) -> List<Int> { move_for(shot).rows.tracks[0].map(at => Int(at)) }
 
@@ -72,7 +65,7 @@ test "nor can the way after the last mark, in a move or in an offer" {
 test "a `takes` gives the same rows as the frame that it comes to" {
   var rng = random.new(each(0..20))
   drawn = random_shot(edit rng)
-  move = move_with_random_marks(edit rng, drawn)
+  move = move_or_offer(with_random_marks(edit rng, drawn))
   var keys = move.shot.keys, left = keys[0].frame else 0
   for edit key in keys[1..] {
     frame = key.frame else continue
@@ -102,56 +95,46 @@ test "the crane doesn't stop at a mark that it can pass" {
   expect track[121] - track[120] > ticks(3.0 / 120.0)
 }
 
-fn check_marks(shot: Shot) {
-  :too_soon(offer) = plan(shot) else return
-  expect move_for(offer.shot).rows == offer.rows
-  for index, key in shot.keys {
-    offered = offer.shot.keys[index].frame
-    expect if key.frame is some(asked) { (offered else -1) >= asked } else { offered is none }
-  }
-}
-
 test "any marks are met, or refused with later frames that are then accepted" (seed: u32) {
   set_time_limit(120s)
   var rng = random.new(seed)
   shot = random_shot(edit rng)
-  check_marks(with_random_marks(edit rng, shot))
+  check_met_or_offered(with_random_marks(edit rng, shot))
 }
 
 test "keys are passed however few or coarse the rows are" (seed: u32) {
   set_time_limit(120s)
   var rng = random.new(seed)
   shot = coarse_shot(edit rng)
-  check_marks(with_random_marks(edit rng, shot))
+  check_met_or_offered(with_random_marks(edit rng, shot))
 }
 
 test "keys that nearly touch are passed safely, with marks or without" (seed: u32) {
   set_time_limit(120s)
   var rng = random.new(seed)
   shot = near_miss_shot(edit rng)
-  check_marks(with_random_marks(edit rng, shot))
+  check_met_or_offered(with_random_marks(edit rng, shot))
 }
 
 test "nearly still axes pass their keys safely, with marks or without" (seed: u32) {
   set_time_limit(120s)
   var rng = random.new(seed)
   shot = noisy_shot(edit rng)
-  check_marks(with_random_marks(edit rng, shot))
+  check_met_or_offered(with_random_marks(edit rng, shot))
 }
 
 test "any holds and `takes` are met, or refused with numbers that are then accepted" (seed: u32) {
   set_time_limit(120s)
   var rng = random.new(seed)
   shot = any_kind_of_shot(edit rng)
-  check_marks(with_random_beats(edit rng, shot))
+  check_met_or_offered(with_random_beats(edit rng, shot))
 }
 
 // Returns a drawn shot with holds or `takes` that can be met, or else none.
 fn met_move(edit rng: random.Rng) -> SafeMove? {
   drawn = if rng.chance(0.6) { crowded_shot(edit rng) } else { random_shot(edit rng) }
-  match plan(with_random_beats(edit rng, drawn)) {
-    :ready(move, _) | :too_soon(move) => if move.shot.has_only_frames() { none } else { move }
-  }
+  move = move_or_offer(with_random_beats(edit rng, drawn))
+  if move.shot.has_only_frames() { none } else { move }
 }
 
 fn with_number(shot: Shot, key: Int, number: Frame) -> Shot {
@@ -207,9 +190,7 @@ test "marks are accepted if a weaker crane, which is never quicker, can meet the
     max_acceleration: axis.max_acceleration * 9 / 10,
   })
 
-  met = match plan(with_random_marks(edit rng, Shot { ..shot, axes })) {
-    :ready(move, _) | :too_soon(move) => move.shot.keys
-  }
+  met = move_or_offer(with_random_marks(edit rng, Shot { ..shot, axes })).shot.keys
 
   expect plan(Shot { ..shot, keys: met }) is :ready(_, _)
 }
@@ -221,12 +202,6 @@ fn parts_near(cubic: Cubic, offset: F64) -> (F64, F64) {
     nearest(0.0, 1.0, part => way * (cubic.offset(part) - offset) >= -1.0),
     nearest(1.0, 0.0, part => way * (cubic.offset(part) - offset) <= 1.0),
   )
-}
-
-fn move_with_random_marks(edit rng: random.Rng, shot: Shot) -> SafeMove {
-  match plan(with_random_marks(edit rng, shot)) {
-    :ready(move, _) | :too_soon(move) => move
-  }
 }
 
 // On each row, these axes of the move are at one point on the path that they'd have by themselves.
@@ -251,21 +226,19 @@ fn check_on_path(move: SafeMove, axes: [Axis]) {
 test "whatever the marks and the limits, each row is one point on the path through the keys" {
   var rng = random.new(each(0..30))
   drawn = if rng.chance(0.5) { near_miss_shot(edit rng) } else { random_shot(edit rng) }
-  check_on_path(move_with_random_marks(edit rng, drawn), drawn.axes)
+  check_on_path(move_or_offer(with_random_marks(edit rng, drawn)), drawn.axes)
 }
 
 test "holds and `takes` never change the path" {
   var rng = random.new(each(0..30))
   drawn = if rng.chance(0.5) { near_miss_shot(edit rng) } else { random_shot(edit rng) }
-  match plan(with_random_beats(edit rng, drawn)) {
-    :ready(move, _) | :too_soon(move) => check_on_path(move, drawn.axes)
-  }
+  check_on_path(move_or_offer(with_random_beats(edit rng, drawn)), drawn.axes)
 }
 
 test "the axes that really move follow the path that they would without the nearly still ones" {
   var rng = random.new(each(0..30))
   drawn = noisy_shot(edit rng)
-  move = move_with_random_marks(edit rng, drawn)
+  move = move_or_offer(with_random_marks(edit rng, drawn))
   check_on_path(move, drawn.axes)
 
   moving = drawn.axes.filter(axis => axis.travel() > ticks(0.001))
@@ -323,7 +296,7 @@ test "keys that nearly touch are passed at speed, late in a very long leg" {
 
 test "a move with time to spare is the one for nine places, rounded" {
   (shot, places) = (on_track(:ordinary, [0.0, 1.1, -3.5], [(1, 100), (2, 400)]), each(4..9))
-  :ready(move, _) = plan(shot, places) else panic("it has time to spare")
+  move = move_for(shot, places)
   exact = move_for(shot).rows.tracks[0]
   expect move.rows.tracks[0].size == exact.size
   for frame, position in move.rows.tracks[0] {
@@ -397,24 +370,7 @@ fn check_places(drawn: Shot, places: Places) {
     return
   }
 
-  if outcome is :too_soon(offer) { check_offer(offer) }
-}
-
-// An offer is accepted with the rows that it was checked with, unless its nine-place rows will do.
-fn check_offer(offer: SafeMove) {
-  :ready(move, _) = plan(offer.shot, offer.rows.places) else panic("the offer was refused")
-  expect move.rows == offer.rows
-    or move.rows.tracks == rounded_tracks(move_for(offer.shot), offer.rows.places)
-}
-
-fn rounded_tracks(move: SafeMove, places: Places) -> List<List<Position>> {
-  unit = 10.pow(9 - places)
-  var tracks = move.rows.tracks
-  for edit track in tracks {
-    for edit at in track { at = at.sign() * ((at.abs() + unit / 2) / unit * unit) }
-  }
-
-  tracks
+  check_any_offer(drawn, outcome)
 }
 
 fn keeps_limits_at_24_fps(axis: Axis, track: [Position]) -> Bool {
@@ -449,7 +405,7 @@ test "rounding costs a top speed only what's beyond a whole number of the last p
   axes =
     drawn.axes.map(axis => Axis { ..axis, max_acceleration: axis.max_acceleration + 2 * change })
   whole = drawn.axes.map(axis => Axis { ..axis, max_speed: axis.max_speed / step * step })
-  :ready(move, _) = plan(Shot { ..drawn, axes }, places) else panic("it has no marks")
+  move = move_for(Shot { ..drawn, axes }, places)
   expect move.last_frame() <= move_for(Shot { ..drawn, axes: whole }).last_frame() + 1
 }
 
@@ -460,7 +416,7 @@ test "a motor that can step one of the last place, and change that by two, gets 
   var rng = random.new(seed)
   places: Places = rng.between(0, 8)
   drawn = stepping_shot(edit rng, places)
-  if plan(with_random_beats(edit rng, drawn), places) is :too_soon(offer) { check_offer(offer) }
+  check_met_or_offered(with_random_beats(edit rng, drawn), places)
 }
 
 test "those are the very least limits that are sure to be enough" {

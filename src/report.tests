@@ -1,5 +1,6 @@
 import random
 import ./planner
+import ./plans { move_for, move_or_offer }
 import ./samples { axis_of, coarse_shot, crane_axes, noisy_shot, random_shot, shot_of, ticks }
 import ./samples { with_random_beats, with_random_marks }
 
@@ -87,7 +88,7 @@ test "a nearly still axis is named if the move would be shorter without it" {
   noisy = Shot { ..drawn, axes: each(drawn.axes, quick) }
 
   :ready(move, found) = planner.plan(noisy) else panic("it has no marks")
-  :ready(alone, _) = planner.plan(Shot { ..noisy, axes: moving }) else panic("it has no marks")
+  alone = move_for(Shot { ..noisy, axes: moving })
   if move.last_frame() > alone.last_frame() + 1 {
     expect found.any(
       stretch => stretch.cause is :motor(bound) and not moving.has(noisy.axes[bound.axis])
@@ -187,7 +188,7 @@ fn check_mark(cause: Str, usages: [Usage], move: SafeMove, from: Int, to: Int) {
 }
 
 fn check_report(drawn: Shot) {
-  asked = if planner.plan(drawn) is :too_soon(offer) { offer.shot } else { drawn }
+  asked = move_or_offer(drawn).shot
   :ready(move, found) = planner.plan(asked) else panic("offered frames work")
   lines = summary(move, found).lines().map(line => "{line}")
   last_frame = move.rows.tracks[0].size - 1

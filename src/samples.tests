@@ -1,6 +1,6 @@
 // Shots for the tests of every module.
 import random
-import ./planner
+import ./plans { move_for }
 import ./shot { Axis, Frame, FrameRate, Key, Places, Position, Shot }
 
 pub fn ticks(units: F64) -> Int { (units * 1e9).round().to_int() else panic("it's in range") }
@@ -238,8 +238,7 @@ fn at_least(edit rng: random.Rng, unit: Int, least: Int) -> Int {
 
 // Marks some keys at about the frames of the quickest move, so that many are only just possible.
 pub fn with_random_marks(edit rng: random.Rng, shot: Shot) -> Shot {
-  :ready(quickest, _) = planner.plan(shot) else panic("it has no marks yet")
-  arrivals = quickest.rows.arrivals
+  arrivals = move_for(shot).rows.arrivals
   var keys = shot.keys, delay = 0
   for index, edit key in keys {
     if rng.chance(0.3) {
@@ -263,8 +262,7 @@ pub fn with_random_beats(edit rng: random.Rng, shot: Shot) -> Shot {
     }
   }
 
-  :ready(quickest, _) = planner.plan(Shot { ..shot, keys }) else panic("it has no marks yet")
-  arrivals = quickest.rows.arrivals
+  arrivals = move_for(Shot { ..shot, keys }).rows.arrivals
   var delay = 0, left = 0
   for index, edit key in keys {
     extra = if rng.chance(0.3) {

@@ -1,5 +1,6 @@
 import random
 import ./planner
+import ./plans { move_for, move_or_offer }
 import ./samples { crowded_shot, on_track, random_shot }
 import ./search { nearest_int }
 import ./shot { Frame, Key, Shot }
@@ -25,10 +26,7 @@ test "shares add up, and each is its exact proportion rounded up or down" (
 }
 
 // On the textbook track, 0.9 m from rest to rest needs 19 frames, 3.9 m needs 40 and 8.9 m 60.
-fn arrivals_in(shot: Shot) -> List<Int> {
-  :ready(move, _) = planner.plan(shot) else panic("the shot was refused")
-  move.rows.arrivals.map(frame => Int(frame))
-}
+fn arrivals_in(shot: Shot) -> List<Int> { move_for(shot).rows.arrivals.map(frame => Int(frame)) }
 
 test "free ways share what the holds and `takes` leave" {
   keys = [0.0, 3.9, 4.8, 13.7]
@@ -98,9 +96,7 @@ fn shot_with_two_free_ways(edit rng: random.Rng, drawn: Shot, held: Int, mark: I
 
   keys[held].hold = rng.below(20)
   keys[mark].frame = rng.below(1500)
-  match planner.plan(Shot { ..drawn, keys }) {
-    :ready(move, _) | :too_soon(move) => move.shot
-  }
+  move_or_offer(Shot { ..drawn, keys }).shot
 }
 
 test "a hold begins at its share of the frames, or as near to that as any frame for it would work" {
