@@ -1,10 +1,11 @@
-// These tests run the real main on a simulated machine.
+// These tests run the real main on a simulated machine, for what it reads and writes. The tests of
+// other subjects do so too, with the helpers here.
 import csv
 import random
 import server/scenarios { CommandResult, check_all_or_nothing, read_file, run_command, write_file }
 import ./plans { move_for }
-import ./samples { axis_of, crane_axes, on_track, random_shot, shot_of, ticks, with_names }
-import ./samples { with_random_marks }
+import ./samples { axis_of, crane_axes, door_and_balcony, on_track, random_shot, shot_of, ticks }
+import ./samples { with_names, with_random_marks }
 import ./shot { Units }
 
 const slide = `
@@ -25,14 +26,14 @@ const slide_rows = `
 
   `
 
-const slide_summary = `
+pub const slide_summary = `
   The move ends on frame 4, after 4.00 s at 1 fps.
   frames  held back by
   0-4     the mark at key 2 "door" (track acceleration peaks at 50%)
 
   `
 
-fn with_tool(scene: fn()) {
+pub fn with_tool(scene: fn()) {
   scenarios.run(main, autostart: false, files: [("slide.json", slide), ("old.csv", "old")], scene)
 }
 
@@ -88,7 +89,7 @@ test "a mark that comes too soon is refused with a frame that works, and nothing
   })
 }
 
-fn is_refused(arguments: Str, input: Str, message: Str) -> Bool {
+pub fn is_refused(arguments: Str, input: Str, message: Str) -> Bool {
   run_command(arguments, input: input)
     == CommandResult { exit_code: 2, stderr: "crane: {message}\n" }
 }
@@ -126,7 +127,7 @@ test "whatever fails, the output file is the old one or the whole new one" with 
   with_tool(() => check_all_or_nothing("slide.json --out old.csv"))
 }
 
-fn json_of(asked: Shot) -> Text {
+pub fn json_of(asked: Shot) -> Text {
   axes = asked.axes.map(axis => {
     speed = Units.units(axis.max_speed)
     acceleration = Units.units(axis.max_acceleration)
@@ -148,7 +149,7 @@ fn json_of(asked: Shot) -> Text {
 }
 
 // Does what a refusal tells the operator to do.
-fn with_offered_frames(asked: Shot, refusal: Str) -> Shot {
+pub fn with_offered_frames(asked: Shot, refusal: Str) -> Shot {
   var keys = asked.keys
   for line in refusal.lines() {
     if line.words().list() is [_, "key", number, .., "frame", frame, "would", "work"] {
@@ -264,8 +265,6 @@ test "a nearly still roll is exactly on each of its marks" with scenarios {
       `
   })
 }
-
-const door_and_balcony: [Str] = ["door", "balcony"]
 
 fn expect_cues(asked: Shot, lines: Str, last_frame: Int) {
   ran = run_command("- --cues", input: json_of(asked))
@@ -493,36 +492,6 @@ test "places that are too few for a limit or a mark are bad input" with scenario
   })
 }
 
-test "a slow move goes straight through a key that has more places than its rows" with scenarios {
-  input = json_of(on_track(:brisk, [0.0, 0.6667, 1.0], [(2, 120)]))
-  with_tool(() => {
-    ran = run_command("- --places 3 --cues --out rows.csv", input: input)
-    expect ran.exit_code == 0 and ran.stderr.contains("ends on frame 120,")
-    expect ran.stdout == "key,name,arrives,leaves\n1,,0,0\n2,,71,71\n3,,120,120\n"
-    saved = read_file("rows.csv") else panic("it was written")
-    expect saved.contains("\n70,0.653\n71,0.667\n72,0.680\n")
-  })
-}
-
-test "if rounding puts one axis past a key before another, it's cued once both have reached it"
-    with scenarios {
-  axes = [
-    axis_of("track", 1.5, 2.0, [0.0, 0.0667, 0.1]),
-    axis_of("boom", 1.5, 2.0, [0.0, 0.0333, 0.05]),
-  ]
-
-  input = json_of(shot_of(axes, [(2, 240)]))
-  with_tool(() => {
-    ran = run_command("- --places 3 --cues --out rows.csv", input: input)
-    expect ran.exit_code == 0 and ran.stderr.contains("ends on frame 240,")
-    expect ran.stdout == "key,name,arrives,leaves\n1,,0,0\n2,,143,143\n3,,240,240\n"
-    saved = read_file("rows.csv") else panic("it was written")
-    expect saved.contains("\n141,0.066,0.033\n142,0.067,0.033\n143,0.067,0.034\n")
-    expect saved.starts_with("frame,track,boom\n0,0.000,0.000\n")
-    expect saved.ends_with("\n240,0.100,0.050\n") and saved.lines().size == 242
-  })
-}
-
 test "whole steps cost a motor only the part of its top speed that's beyond a whole step"
     with scenarios {
   // The top speed is 2.08 steps a frame, so at two a frame the move takes a little over 500.
@@ -558,36 +527,5 @@ test "an ordinary track gets its rows with four places at 60 fps" with scenarios
   with_tool(() => {
     ran = run_command("- --places 4 --out rows.csv", input: input)
     expect ran.exit_code == 0 and ran.stdout == "" and ran.stderr.contains("ends on frame 347,")
-  })
-}
-
-test "the key that's named for rounding is the one that the rows would go beyond" with scenarios {
-  input = json_of(on_track(:ordinary, [0.0, 1.23456, 3.01009, 0.0], [(3, 2400)]))
-  with_tool(() => {
-    expect is_refused(
-      "- --places 4",
-      input,
-      `key 3: "track" has more decimal places than the rows, with --places 4`,
-    )
-    expect run_command("- --places 4", input: input.replace("3.01009", "3.0101")).exit_code == 0
-  })
-}
-
-test "a key at fault is named, though a limit is too small to plan again" with scenarios {
-  asked = on_track(:ordinary, [0.0, 0.0109, 0.0], [(2, 2400)])
-  with_tool(() => {
-    expect is_refused(
-      "- --places 3",
-      json_of(asked),
-      `key 2: "track" has more decimal places than the rows, with --places 3`,
-    )
-  })
-}
-
-test "a turn that whole steps would miss is made by a slower move" with scenarios {
-  input = json_of(shot_of([axis_of("track", 50.0, 50_000.0, [0.0, 101.1, 0.0])]))
-  with_tool(() => {
-    ran = run_command("- --places 0 --out rows.csv", input: input)
-    expect ran.exit_code == 0 and ran.stdout == "" and ran.stderr.contains("ends on frame 187,")
   })
 }

@@ -325,23 +325,6 @@ test "places that are too few for a limit are refused, unless the rounded rows k
   expect plan(on_track(:ordinary, [0.0, 0.001], [(1, 0)]), 3) is :too_soon(_)
 }
 
-test "a key that a row has to be on is refused if it has too many places" {
-  keys = [0.0, 0.50001, 1.00001, 2.0]
-  expect plan(on_track(:ordinary, keys, [(2, 90)]), 4) fails KeyTooFine { key: 2, axis: "track" }
-  held = on_track(:ordinary, keys, holds: [(2, 0)])
-  expect plan(held, 4) fails KeyTooFine { key: 2, axis: "track" }
-  expect plan(on_track(:ordinary, keys[1..]), 4) fails KeyTooFine { key: 0, axis: "track" }
-  expect plan(on_track(:ordinary, keys[..3]), 4) fails KeyTooFine { key: 2, axis: "track" }
-  expect plan(on_track(:ordinary, keys, [(2, 90)]), 5) is :ready(_, _)
-}
-
-test "any other key may have more places, unless a rounded row would go beyond it" {
-  expect plan(on_track(:ordinary, [0.0, 0.50001, 1.00001, 2.0]), 4) is :ready(_, _)
-  expect plan(on_track(:ordinary, [0.0, 1.00001, 0.0], [(2, 2000)]), 4) is :ready(_, _)
-  overshot = on_track(:ordinary, [0.0, 0.99999, 0.0], [(2, 2000)])
-  expect plan(overshot, 4) fails KeyTooFine { key: 1, axis: "track" }
-}
-
 test "with any places that the keys fit, marks are met or their offers are" (seed: u32) {
   set_time_limit(120s)
   var rng = random.new(seed)
@@ -440,96 +423,4 @@ test "those are the very least limits that are sure to be enough" {
     places,
     :for_limits,
   ) fails LimitTooFine { axis: "track" }
-}
-
-// Returns a slow shot whose inner keys are all a little above or below a multiple of 0.0001.
-fn slow_zigzag(edit rng: random.Rng) -> Shot {
-  between = rng.between(2, 6)
-  var axes = List<Axis>()
-  for index in 0..rng.between(1, 3) {
-    var keys: List<Position> = [0]
-    for key in 0..between {
-      drawn = 100_000 * rng.between(1, 500) + rng.between(10_000, 40_000) * [1, -1][rng.below(2)]
-      keys.push(if rng.chance(0.05) { keys[key] } else { drawn })
-    }
-
-    keys.push(0)
-    axes.push(Axis { ..axis_of("axis{index}", 1.5, 1.0, []), keys })
-  }
-
-  shot_of(axes, [(between + 1, 2400)])
-}
-
-// In a slow move, the rows come to the nearest number to each key. That does harm if the axis stops
-// there, or if the number is beyond a turn.
-fn is_at_fault(axis: Axis, key: Int) -> Bool {
-  at = axis.keys[key]
-  if at % 100_000 == 0 { return false }
-
-  outward = if at % 100_000 > 50_000 { 1 } else { -1 }
-  sides = [(at - axis.keys[key - 1]).sign(), (at - axis.keys[key + 1]).sign()]
-  sides.has(0) or sides == [outward, outward]
-}
-
-test "a shot is only refused for a key and an axis that are really at fault" (seed: u32) {
-  var rng = random.new(seed)
-  shot = slow_zigzag(edit rng)
-  outcome = plan(shot, 4) catch KeyTooFine(fine) {
-    expect shot.axes.any(axis => axis.name == fine.axis and is_at_fault(axis, fine.key))
-    return
-  }
-
-  expect outcome is :ready(_, _)
-}
-
-test "a key that the rows would turn back too far short of is named" {
-  // The track can turn back from 3/16 of 2.08 thousandths, which is 0.00039.
-  keys = [0.0, 0.0103, 0.005, 0.02045, 0.0]
-  expect plan(shot_of([axis_of("track", 1.5, 1.2, keys)], [(4, 2400)]), 3) fails KeyTooFine {
-    key: 3,
-    axis: "track",
-  }
-}
-
-test "a limit isn't blamed if the rounded rows keep it, and only a key is at fault" {
-  overshot = on_track(:ordinary, [0.0, 0.0109, 0.0], [(2, 2400)])
-  expect plan(overshot, 3) fails KeyTooFine { key: 1, axis: "track" }
-  expect plan(on_track(:ordinary, [0.0, 0.011, 0.0], [(2, 2400)]), 3) is :ready(_, _)
-  expect plan(on_track(:ordinary, [0.0, 1.0109, 0.0]), 3) fails LimitTooFine { axis: "track" }
-}
-
-test "any shot is planned, once the keys that are named have been rounded" (seed: u32) {
-  set_time_limit(120s)
-  var rng = random.new(seed)
-  places: Places = rng.between(0, 7)
-  unit = 10.pow(9 - places)
-  var shot = stepping_shot(edit rng, places)
-  for edit axis in shot.axes {
-    for edit key in axis.keys { key += rng.below(unit) }
-  }
-
-  shot = with_random_beats(edit rng, shot)
-  loop {
-    _ = plan(shot, places) catch KeyTooFine(fine) {
-      index = shot.axes.find_where(axis => axis.name == fine.axis) else panic("it's the shot's")
-      (keys, key) = (shot.axes[index].keys, fine.key)
-      expect keys[key] % unit != 0
-      expect shot.is_timed(key)
-        or key == keys.size - 1
-        or (keys[key] - keys[key - 1]).sign() * (keys[key + 1] - keys[key]).sign() < 1
-      shot.axes[index].keys[key] -= keys[key] % unit
-      continue
-    }
-
-    break
-  }
-}
-
-test "a quick motor is slowed if it would otherwise turn back too far short of a fine key" {
-  // At two steps a frame, the rows on both sides of the turn can be over a step short of it.
-  turn = F64(each(100..120)) + each(0.1, 0.4)
-  axes = [axis_of("track", 50.0, 50_000.0, [0.0, turn, 0.0])]
-  expect plan(shot_of(axes), 0) is :ready(_, _)
-  :too_soon(offer) = plan(shot_of(axes, [(2, 10)]), 0) else panic("it was accepted")
-  expect plan(offer.shot, 0) is :ready(_, _)
 }

@@ -57,6 +57,8 @@ pub fn on_track(
   shot_of([axis], marks, track.fps, takes, holds)
 }
 
+pub const door_and_balcony: [Str] = ["door", "balcony"]
+
 // Names the keys from the second on.
 pub fn with_names(shot: Shot, names: [Str]) -> Shot {
   var keys = shot.keys
