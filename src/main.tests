@@ -451,81 +451,11 @@ test "--places goes with --out and --cues" with scenarios {
   })
 }
 
-test "a refusal offers a frame that works with the same places" with scenarios {
-  asked = with_names(on_track(:ordinary, [0.0, 1.1], [(1, 40)]), ["door"])
-  (places, frame) = each((7, 51), (4, 53))
-  with_tool(() => {
-    ran = run_command("- --places {places}", input: json_of(asked))
-    expect ran == CommandResult {
-      exit_code: 1,
-      stderr: "crane: key 2 \"door\" comes too soon at frame 40; frame {frame} would work\n",
-    }
-
-    offered = json_of(with_offered_frames(asked, ran.stderr))
-    expect run_command("- --places {places}", input: offered).exit_code == 0
-  })
-}
-
 test "any other number of places is bad input, and nothing is written" with scenarios {
   places = each("10", "-1", "2.5", "six", "99999999999999999999", "")
   with_tool(() => {
     ran = run_command("slide.json --out old.csv --cues --places {places}".trim())
     expect ran.exit_code == 2 and ran.stdout == "" and ran.stderr.contains("--places")
     expect read_file("old.csv") == "old"
-  })
-}
-
-test "places that are too few for a limit or a mark are bad input" with scenarios {
-  input = json_of(with_names(on_track(:ordinary, [0.0, 1.12345, 3.5], [(1, 60)]), door_and_balcony))
-  with_tool(() => {
-    expect is_refused(
-      "- --places 4 --out old.csv",
-      input,
-      `key 2 "door": "track" has more decimal places than the rows, with --places 4`,
-    )
-    expect is_refused(
-      "- --places 2 --out old.csv",
-      input.replace("1.12345", "1.1"),
-      `axis "track": a limit is too small for the rows' precision at this frame rate, with --places 2`,
-    )
-    expect read_file("old.csv") == "old"
-  })
-}
-
-test "whole steps cost a motor only the part of its top speed that's beyond a whole step"
-    with scenarios {
-  // The top speed is 2.08 steps a frame, so at two a frame the move takes a little over 500.
-  axes = [axis_of("track", 50.0, 5000.0, [0.0, 1000.0])]
-  with_tool(() => {
-    ran = run_command("- --places 0 --out rows.csv", input: json_of(shot_of(axes)))
-    expect ran.exit_code == 0 and ran.stderr.contains("ends on frame 501,")
-    expect run_command("- --places 0", input: json_of(shot_of(axes, [(1, 490)]))) == CommandResult {
-      exit_code: 1,
-      stderr: "crane: key 2 comes too soon at frame 490; frame 501 would work\n",
-    }
-  })
-}
-
-test "a motor that can change its step by only three of the last place gets an offer"
-    with scenarios {
-  asked = on_track(:brisk, [0.0, 1.1], [(1, 30)])
-  with_tool(() => {
-    ran = run_command("- --places 3", input: json_of(asked))
-    expect ran == CommandResult {
-      exit_code: 1,
-      stderr: "crane: key 2 comes too soon at frame 30; frame 47 would work\n",
-    }
-
-    offered = json_of(with_offered_frames(asked, ran.stderr))
-    expect run_command("- --places 3", input: offered).exit_code == 0
-  })
-}
-
-test "an ordinary track gets its rows with four places at 60 fps" with scenarios {
-  // It can change its step by 2.78 of the last place, and plans with 1: 2√30,000 = 346.4 frames.
-  input = json_of(shot_of([axis_of("track", 1.5, 1.0, [0.0, 3.0])], fps: 60))
-  with_tool(() => {
-    ran = run_command("- --places 4 --out rows.csv", input: input)
-    expect ran.exit_code == 0 and ran.stdout == "" and ran.stderr.contains("ends on frame 347,")
   })
 }

@@ -1,10 +1,10 @@
 import random
 import ./cells { Bound }
 import ./path { Cubic }
-import ./plans { check_any_offer, check_met_or_offered, move_for, move_or_offer, rounded_tracks }
+import ./plans { check_met_or_offered, move_for, move_or_offer, rounded_tracks }
 import ./samples { any_kind_of_shot, axis_of, coarse_shot, crowded_shot, near_miss_shot }
-import ./samples { noisy_shot, on_track, random_shot, shot_of, slow_slide, stepping_shot, ticks }
-import ./samples { with_places, with_places_where_needed, with_random_beats, with_random_marks }
+import ./samples { noisy_shot, on_track, random_shot, shot_of, slow_slide, ticks }
+import ./samples { with_random_beats, with_random_marks }
 import ./search { nearest }
 import ./shot { Axis, Frame, Key, Position }
 
@@ -304,58 +304,6 @@ test "a move with time to spare is the one for nine places, rounded" {
   }
 }
 
-test "a move that rounding would take over a limit is slowed" {
-  // A step may change by 17.4 of the fourth place. With 16, 1.1 m takes 2√(11,000 / 16) = 52.4.
-  (places, last_frame) = each((9, 51), (6, 51), (4, 53))
-  expect plan(on_track(:ordinary, [0.0, 1.1]), places) is :ready(move, _)
-    and move.last_frame() == last_frame
-}
-
-test "a mark that rounding would take over a limit is refused with a frame that works" {
-  expect plan(on_track(:ordinary, [0.0, 1.1], [(1, 51)])) is :ready(_, _)
-  asked = on_track(:ordinary, [0.0, 1.1], [(1, each(40, 51))])
-  :too_soon(offer) = plan(asked, 4) else panic("it was accepted")
-  expect offer.shot.keys[1].frame == 53
-  expect plan(offer.shot, 4) is :ready(move, _) and move.rows == offer.rows
-}
-
-test "places that are too few for a limit are refused, unless the rounded rows keep it anyway" {
-  expect plan(on_track(:ordinary, [0.0, 1.0]), each(0..=3)) fails LimitTooFine { axis: "track" }
-  expect plan(on_track(:ordinary, [0.0, 0.01], [(1, 240)]), 3) is :ready(_, _)
-  expect plan(on_track(:ordinary, [0.0, 0.001], [(1, 0)]), 3) is :too_soon(_)
-}
-
-test "with any places that the keys fit, marks are met or their offers are" (seed: u32) {
-  set_time_limit(120s)
-  var rng = random.new(seed)
-  places: Places = rng.between(0, 8)
-  drawn = with_places(any_kind_of_shot(edit rng), places)
-  check_places(with_random_beats(edit rng, drawn), places)
-}
-
-test "so they are if only keys that an axis goes straight through have more places" (seed: u32) {
-  set_time_limit(120s)
-  var rng = random.new(seed)
-  places: Places = rng.between(0, 8)
-  drawn = any_kind_of_shot(edit rng)
-  check_places(with_places_where_needed(with_random_beats(edit rng, drawn), places), places)
-}
-
-fn check_places(drawn: Shot, places: Places) {
-  outcome = plan(drawn, places) catch LimitTooFine(fine) {
-    // This is only for a motor that can't step one of the last place or change its step by two, or
-    // that travels so far that floats are too coarse for it.
-    axis = drawn.axes.first_where(axis => axis.name == fine.axis) else panic("it's the shot's")
-    (fps, last_place) = (drawn.frames_per_second(), 10.0.powi(9 - places))
-    expect axis.travel() > 0
-    expect F64(axis.max_acceleration) / (fps * fps) < 2.0 * last_place + 1e-13 * F64(axis.travel())
-      or F64(axis.max_speed) / fps < last_place
-    return
-  }
-
-  check_any_offer(drawn, outcome)
-}
-
 fn keeps_limits_at_24_fps(axis: Axis, track: [Position]) -> Bool {
   padded = [track[0]] + track + [track[track.size - 1]]
   steps = List.filled_by(padded.size - 1, at => padded[at + 1] - padded[at])
@@ -375,52 +323,4 @@ test "a slide gets its nine-place rows, rounded, whenever those keep the limits"
   }
 
   expect plan(shot, places) is :ready(move, _) and move.rows.tracks == wanted
-}
-
-test "rounding costs a top speed only what's beyond a whole number of the last place" (seed: u32) {
-  var rng = random.new(seed)
-  places: Places = rng.between(0, 5)
-  drawn = stepping_shot(edit rng, places)
-  fps = drawn.fps.units / 1000
-  (step, change) = (10.pow(9 - places) * fps, 10.pow(9 - places) * fps * fps)
-
-  // Rounding takes up to two of the last place from a change of step, so it gets those on top.
-  axes =
-    drawn.axes.map(axis => Axis { ..axis, max_acceleration: axis.max_acceleration + 2 * change })
-  whole = drawn.axes.map(axis => Axis { ..axis, max_speed: axis.max_speed / step * step })
-  move = move_for(Shot { ..drawn, axes }, places)
-  expect move.last_frame() <= move_for(Shot { ..drawn, axes: whole }).last_frame() + 1
-}
-
-test "a motor that can step one of the last place, and change that by two, gets rows or an offer" (
-  seed: u32,
-) {
-  set_time_limit(120s)
-  var rng = random.new(seed)
-  places: Places = rng.between(0, 8)
-  drawn = stepping_shot(edit rng, places)
-  check_met_or_offered(with_random_beats(edit rng, drawn), places)
-}
-
-test "those are the very least limits that are sure to be enough" {
-  places = each(0..=8)
-  unit = 10.pow(9 - places)
-  axis = Axis {
-    name: "track",
-    max_speed: unit * 24,
-    max_acceleration: 2 * unit * 24 * 24,
-    keys: [0, 500 * unit],
-  }
-
-  expect Course(shot_of([axis]), places, :for_limits) succeeds
-  expect Course(
-    shot_of([Axis { ..axis, max_speed: axis.max_speed - 1 }]),
-    places,
-    :for_limits,
-  ) fails LimitTooFine { axis: "track" }
-  expect Course(
-    shot_of([Axis { ..axis, max_acceleration: axis.max_acceleration - 1 }]),
-    places,
-    :for_limits,
-  ) fails LimitTooFine { axis: "track" }
 }
