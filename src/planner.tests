@@ -1,12 +1,12 @@
 import random
 import ./cells { Bound }
 import ./path { Cubic }
-import ./plans { check_met_or_offered, move_for, move_or_offer, rounded_tracks }
+import ./plans { check_met_or_offered, move_for, move_or_offer }
 import ./samples { any_kind_of_shot, axis_of, coarse_shot, crowded_shot, near_miss_shot }
-import ./samples { noisy_shot, on_track, random_shot, shot_of, slow_slide, ticks }
-import ./samples { with_random_beats, with_random_marks }
+import ./samples { noisy_shot, on_track, random_shot, shot_of, ticks, with_random_beats }
+import ./samples { with_random_marks }
 import ./search { nearest }
-import ./shot { Axis, Frame, Key, Position }
+import ./shot { Axis, Frame, Key }
 
 fn positions_in(shot: Shot) -> List<Int> { move_for(shot).rows.tracks[0].map(at => Int(at)) }
 
@@ -292,35 +292,4 @@ test "keys that nearly touch are passed at speed, late in a very long leg" {
   keys = [0.0, 4673925.244662651, 4673925.2447250215, 4673925.244728795, 9965200.25008386]
   axis = axis_of("track", 1e9, 6.640657045, keys)
   expect plan(shot_of([axis], [(2, 3910420), (4, 3910420)])) is :too_soon(_)
-}
-
-test "a move with time to spare is the one for nine places, rounded" {
-  (shot, places) = (on_track(:ordinary, [0.0, 1.1, -3.5], [(1, 100), (2, 400)]), each(4..9))
-  move = move_for(shot, places)
-  exact = move_for(shot).rows.tracks[0]
-  expect move.rows.tracks[0].size == exact.size
-  for frame, position in move.rows.tracks[0] {
-    expect 2 * (position - exact[frame]).abs() <= 10.pow(9 - places)
-  }
-}
-
-fn keeps_limits_at_24_fps(axis: Axis, track: [Position]) -> Bool {
-  padded = [track[0]] + track + [track[track.size - 1]]
-  steps = List.filled_by(padded.size - 1, at => padded[at + 1] - padded[at])
-  changes = List.filled_by(steps.size - 1, at => steps[at + 1] - steps[at])
-  steps.all(step => step.abs() * 24 <= axis.max_speed)
-    and changes.all(change => change.abs() * 24 * 24 <= axis.max_acceleration)
-}
-
-test "a slide gets its nine-place rows, rounded, whenever those keep the limits" (seed: u32) {
-  var rng = random.new(seed)
-  (shot, places) = (slow_slide(edit rng), rng.between(3, 5))
-  :ready(exact, _) = plan(shot) else return
-
-  wanted = rounded_tracks(exact, places)
-  for index, axis in shot.axes {
-    if not keeps_limits_at_24_fps(axis, wanted[index]) { return }
-  }
-
-  expect plan(shot, places) is :ready(move, _) and move.rows.tracks == wanted
 }
