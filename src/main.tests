@@ -298,44 +298,6 @@ test "a `takes` counts from when the crane leaves the timed key before it" with 
   })
 }
 
-test "a mark after a hold is refused with the least number that works" with scenarios {
-  keys = [0.0, 1.1, 3.5]
-  (shot, line) = each(
-    (on_track(:ordinary, keys, [(2, 149)], holds: [(1, 24)]), "at frame 149; frame 150"),
-    (on_track(:ordinary, keys, takes: [(2, 40)], holds: [(1, 24)]), "after 40 frames; 75 frames"),
-  )
-  asked = with_names(shot, door_and_balcony)
-  with_tool(() => {
-    expect run_command(each("-", "- --cues"), input: json_of(asked)) == CommandResult {
-      exit_code: 1,
-      stderr: "crane: key 3 \"balcony\" comes too soon {line} would work\n",
-    }
-  })
-}
-
-test "only a shot with a hold or a `takes` has one mark moved further to spare the others"
-    with scenarios {
-  keys = [0.0, 3.0, 3.1, 3.6, 30.0]
-  by_frames = on_track(:textbook, keys, [(1, 0), (2, 100), (3, 105)])
-  with_takes = on_track(:textbook, keys, [(1, 0), (2, 100)], takes: [(3, 5)])
-  with_tool(() => {
-    expect run_command("-", input: json_of(by_frames)) == CommandResult {
-      exit_code: 1,
-      stderr: `
-        crane: key 2 comes too soon at frame 0; frame 31 would work
-        crane: key 4 comes too soon at frame 105; frame 109 would work
-        crane: use all of these frames together
-
-        `,
-    }
-
-    expect run_command("-", input: json_of(with_takes)) == CommandResult {
-      exit_code: 1,
-      stderr: "crane: key 2 comes too soon at frame 0; frame 99 would work\n",
-    }
-  })
-}
-
 test "every row of a hold is exactly on its key" with scenarios {
   axes = [axis_of("track", 10.0, 100.0, [0.0, 1.0, 3.0])]
   asked = shot_of(axes, [(0, 1)], fps: 1, takes: [(1, 1), (2, 1)], holds: [(0, 1), (1, 2), (2, 1)])

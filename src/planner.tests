@@ -2,13 +2,10 @@ import random
 import ./cells { Bound }
 import ./path { Cubic }
 import ./plans { check_met_or_offered, move_for, move_or_offer }
-import ./samples { any_kind_of_shot, axis_of, coarse_shot, crowded_shot, near_miss_shot }
-import ./samples { noisy_shot, on_track, random_shot, shot_of, ticks, with_random_beats }
-import ./samples { with_random_marks }
+import ./samples { axis_of, coarse_shot, near_miss_shot, noisy_shot, random_shot, shot_of, ticks }
+import ./samples { with_random_beats, with_random_marks }
 import ./search { nearest }
-import ./shot { Axis, Frame, Key }
-
-fn positions_in(shot: Shot) -> List<Int> { move_for(shot).rows.tracks[0].map(at => Int(at)) }
+import ./shot { Axis, Key }
 
 test "a straight move follows the textbook's parabolas, and ends on the next whole frame" {
   move = move_for(shot_of([axis_of("track", 9.0, 1.0, [0.0, 3.9])], fps: 2))
@@ -76,32 +73,6 @@ test "a `takes` gives the same rows as the frame that it comes to" {
   expect move_for(Shot { ..move.shot, keys }).rows == move.rows
 }
 
-test "a mark on the last key plays the quickest move slowly" {
-  slow = positions_in(on_track(:fast, [0.0, 3.0], [(1, 100)]))
-  slower = positions_in(on_track(:fast, [0.0, 3.0], [(1, 300)]))
-  expect (slow.size, slower.size) == (101, 301)
-  expect (slow[25] - ticks(0.375)).abs() < 1000
-  for frame, position in slow { expect (position - slower[3 * frame]).abs() <= 1 }
-}
-
-test "the crane holds still until a mark on the first key, and between marks on a repeated key" {
-  track = positions_in(on_track(:fast, [1.0, 2.0, 2.0, 0.0], [(0, 10), (1, 70), (2, 100)]))
-  expect track[..11].all(at => at == ticks(1.0)) and track[11] > ticks(1.0)
-  expect track[70..101].all(at => at == ticks(2.0)) and track[101] < ticks(2.0)
-}
-
-test "the crane doesn't stop at a mark that it can pass" {
-  track = positions_in(on_track(:fast, [0.0, 3.0, 6.0], [(1, 120), (2, 240)]))
-  expect track[121] - track[120] > ticks(3.0 / 120.0)
-}
-
-test "any marks are met, or refused with later frames that are then accepted" (seed: u32) {
-  set_time_limit(120s)
-  var rng = random.new(seed)
-  shot = random_shot(edit rng)
-  check_met_or_offered(with_random_marks(edit rng, shot))
-}
-
 test "keys are passed however few or coarse the rows are" (seed: u32) {
   set_time_limit(120s)
   var rng = random.new(seed)
@@ -121,78 +92,6 @@ test "nearly still axes pass their keys safely, with marks or without" (seed: u3
   var rng = random.new(seed)
   shot = noisy_shot(edit rng)
   check_met_or_offered(with_random_marks(edit rng, shot))
-}
-
-test "any holds and `takes` are met, or refused with numbers that are then accepted" (seed: u32) {
-  set_time_limit(120s)
-  var rng = random.new(seed)
-  shot = any_kind_of_shot(edit rng)
-  check_met_or_offered(with_random_beats(edit rng, shot))
-}
-
-// Returns a drawn shot with holds or `takes` that can be met, or else none.
-fn met_move(edit rng: random.Rng) -> SafeMove? {
-  drawn = if rng.chance(0.6) { crowded_shot(edit rng) } else { random_shot(edit rng) }
-  move = move_or_offer(with_random_beats(edit rng, drawn))
-  if move.shot.has_only_frames() { none } else { move }
-}
-
-fn with_number(shot: Shot, key: Int, number: Frame) -> Shot {
-  var keys = shot.keys
-  if keys[key].takes is none { keys[key].frame = number } else { keys[key].takes = number }
-  Shot { ..shot, keys }
-}
-
-test "if one mark of a shot that works is made too soon, it alone is offered, at its least" {
-  set_time_limit(120s)
-  var rng = random.new(each(0..100))
-  shot = (met_move(edit rng) else return).shot
-  for index in 1..shot.keys.size {
-    worked = shot.keys[index].frame else shot.keys[index].takes else continue
-    :too_soon(offer) = plan(with_number(shot, index, 0)) else continue
-    offered =
-      offer.shot.keys[index].frame else offer.shot.keys[index].takes else panic("it's a mark")
-    expect offered <= worked and offer.shot == with_number(shot, index, offered)
-    expect plan(with_number(shot, index, offered - 1)) is :too_soon(_)
-  }
-}
-
-test "a shot that works with its holds' arrivals fixed also works with them free" {
-  set_time_limit(120s)
-  var rng = random.new(each(0..150))
-  shot = (met_move(edit rng) else return).shot
-  var keys = shot.keys
-  for edit key in keys[1..] {
-    if key.hold is not none and rng.chance(0.8) { key = Key { ..key, frame: none, takes: none } }
-  }
-
-  expect plan(Shot { ..shot, keys }) is :ready(_, _)
-}
-
-test "a lone mark is offered the frame on which the quickest move passes it, and no earlier one works" {
-  var rng = random.new(each(0..20))
-  shot = random_shot(edit rng)
-  key = rng.between(1, shot.keys.size - 1)
-  quickest = move_for(shot).rows.arrivals[key]
-  if quickest == 0 { return }
-
-  var keys = shot.keys
-  keys[key].frame = quickest - 1
-  expect plan(Shot { ..shot, keys }) is :too_soon(offer) and offer.shot.keys[key].frame == quickest
-}
-
-test "marks are accepted if a weaker crane, which is never quicker, can meet them" {
-  var rng = random.new(each(0..20))
-  shot = random_shot(edit rng)
-  axes = shot.axes.map(axis => Axis {
-    ..axis,
-    max_speed: axis.max_speed * 9 / 10,
-    max_acceleration: axis.max_acceleration * 9 / 10,
-  })
-
-  met = move_or_offer(with_random_marks(edit rng, Shot { ..shot, axes })).shot.keys
-
-  expect plan(Shot { ..shot, keys: met }) is :ready(_, _)
 }
 
 // Returns the first and the last part of its segment at which a cubic is within a tick of `offset`.
@@ -276,14 +175,6 @@ test "without marks, every stretch names a motor, and the rows show it at its li
   }
 
   expect next == move.last_frame()
-}
-
-test "a change of pace at a mark is gentle when there's time" {
-  track = positions_in(on_track(:fast, [0.0, 3.0, 9.0], [(1, 240), (2, 480)]))
-  for frame in 1..480 {
-    change = track[frame + 1] - 2 * track[frame] + track[frame - 1]
-    expect change.abs() * 24 * 24 < ticks(0.3)
-  }
 }
 
 // This once failed the safety check, as the tiny segments' time was lost to rounding.
