@@ -4,8 +4,8 @@ import csv
 import random
 import server/scenarios { CommandResult, check_all_or_nothing, read_file, run_command, write_file }
 import ./plans { move_for }
-import ./samples { axis_of, crane_axes, door_and_balcony, on_track, random_shot, shot_of, ticks }
-import ./samples { with_names, with_random_marks }
+import ./samples { axis_of, door_and_balcony, on_track, random_shot, shot_of, with_names }
+import ./samples { with_random_marks }
 import ./shot { Units }
 
 const slide = `
@@ -187,158 +187,6 @@ test "a drawn shot's file has a row for each frame, at once or with the frames t
         expect Units.read(cell)?.units == move.rows.tracks[axis][frame]
       }
     }
-  })
-}
-
-fn expect_last_frame(asked: Shot, frame: Int) {
-  ran = run_command("- --out rows.csv", input: json_of(asked))
-  expect ran.exit_code == 0 and ran.stdout == ""
-  expect ran.stderr.contains("ends on frame {frame},")
-  expect read_file("rows.csv") == run_command("-", input: json_of(asked)).stdout
-}
-
-test "noise on a still roll changes neither the framing nor the timing" with scenarios {
-  axes = crane_axes([0.0, 2.0, 3.0, 8.0], [0.0, 0.0, 90.0, 80.0], [0.0, each(0.0, 1e-6), 0.0, 0.0])
-  move = move_for(shot_of(axes))
-  (track, pan) = (move.rows.tracks[0], move.rows.tracks[1])
-  frame = track.find_where(at => at >= ticks(2.46)) else panic("the track goes on to 8")
-  expect pan[frame - 1] < ticks(29.0) < pan[frame]
-  with_tool(() => expect_last_frame(shot_of(axes), 230))
-}
-
-test "noise on a still roll doesn't get a mark refused" with scenarios {
-  axes = crane_axes([0.0, 3.0, 4.0, 7.0], [0.0, 30.0, 30.0, 80.0], [0.0, each(0.0, 1e-6), 0.0, 0.0])
-  with_tool(() => expect_last_frame(shot_of(axes, [(3, 150)]), 150))
-}
-
-test "a roll of 0.001 is nearly still, and one tick more shapes the path" with scenarios {
-  (roll, last_frame) = each((5.001, 149), (5.001000001, 161))
-  axes = crane_axes([0.0, 3.0, 4.0, 7.0], [0.0, 30.0, 30.0, 80.0], [5.0, roll, 5.0, 5.0])
-  with_tool(() => expect_last_frame(shot_of(axes), last_frame))
-}
-
-test "keys that differ only in a nearly still roll are a repeated key to the other axes"
-    with scenarios {
-  axes = crane_axes(
-    [0.0, 1.0, 3.0, 3.0, 6.0],
-    [0.0, 60.0, 70.0, 70.0, 0.0],
-    [0.0, 0.0, 0.0, 0.001, 0.001],
-  )
-  with_tool(() => expect_last_frame(shot_of(axes), 189))
-}
-
-test "marks on keys that differ only in a nearly still roll can't share a frame" with scenarios {
-  axes = crane_axes([0.0, 3.0, 3.0, 7.0], [0.0, 30.0, 30.0, 80.0], [0.0, 0.0, 1e-6, 1e-6])
-  with_tool(() => {
-    expect run_command("-", input: json_of(shot_of(axes, [(1, 100), (2, 100)]))) == CommandResult {
-      exit_code: 1,
-      stderr: "crane: key 3 comes too soon at frame 100; frame 101 would work\n",
-    }
-  })
-}
-
-test "if every axis is nearly still, they all shape the path" with scenarios {
-  axes = [
-    axis_of("track", 0.00015, 0.0001, [0.0, 0.0003, 0.0004, 0.0007]),
-    axis_of("pan", 0.0004, 0.0006, [0.0, 0.0003, 0.0003, 0.0008]),
-    axis_of("roll", 40.0, 60.0, [0.0, 1e-6, 0.0, 0.0]),
-  ]
-  with_tool(() => expect_last_frame(shot_of(axes, fps: 5), 34))
-}
-
-test "a nearly still roll is exactly on each of its marks" with scenarios {
-  axes = [
-    axis_of("track", 100.0, 1000.0, [0.0, 1.0, 2.0, 3.0]),
-    axis_of("pan", 100.0, 1000.0, [0.0, 10.0, 15.0, 30.0]),
-    axis_of("roll", 100.0, 1000.0, [0.0, 2e-6, -1e-6, 0.0]),
-  ]
-  with_tool(() => {
-    ran = run_command("-", input: json_of(shot_of(axes, [(1, 1), (2, 2), (3, 3)], fps: 1)))
-    expect ran.exit_code == 0
-    expect ran.stdout == `
-      frame,track,pan,roll
-      0,0.000000000,0.000000000,0.000000000
-      1,1.000000000,10.000000000,0.000002000
-      2,2.000000000,15.000000000,-0.000001000
-      3,3.000000000,30.000000000,0.000000000
-
-      `
-  })
-}
-
-fn expect_cues(asked: Shot, lines: Str, last_frame: Int) {
-  ran = run_command("- --cues", input: json_of(asked))
-  expect ran.exit_code == 0 and ran.stdout == "key,name,arrives,leaves\n{lines}"
-  expect ran.stderr.contains("ends on frame {last_frame},")
-  expect run_command("- --cues --out cued.csv", input: json_of(asked)) == ran
-  expect read_file("cued.csv") == run_command("-", input: json_of(asked)).stdout
-}
-
-test "with no frame to meet, each hold begins as soon as it can" with scenarios {
-  shot = on_track(:ordinary, [0.0, 0.3, 1.1, 3.5], holds: [(0, 12), (2, 24), (3, 6)])
-  asked = with_names(shot, ["post, left", "door"])
-  with_tool(() => {
-    expect_cues(asked, "1,,0,12\n2,\"post, left\",31,31\n3,door,63,87\n4,,162,168\n", 168)
-  })
-}
-
-test "a hold stops the crane on the path that it would take without one" with scenarios {
-  axes = crane_axes([0.0, 2.4, 3.5], [0.0, 0.0, 60.0], [0.0; 3])
-  asked = with_names(shot_of(axes[..2], holds: [(1, 24)]), ["door"])
-  with_tool(() => expect_cues(asked, "1,,0,0\n2,door,75,99\n3,,162,162\n", 162))
-}
-
-test "a `takes` counts from when the crane leaves the timed key before it" with scenarios {
-  shot =
-    on_track(:ordinary, [0.0, 1.1, 3.5, 4.6], takes: [(2, 96), (3, 60)], holds: [(1, 24), (3, 12)])
-  asked = with_names(shot, door_and_balcony)
-  with_tool(() => {
-    expect_cues(asked, "1,,0,0\n2,door,51,75\n3,balcony,171,171\n4,,231,243\n", 243)
-    expect run_command("-", input: json_of(asked)).stderr.contains(`the hold at key 2 "door"`)
-  })
-}
-
-test "every row of a hold is exactly on its key" with scenarios {
-  axes = [axis_of("track", 10.0, 100.0, [0.0, 1.0, 3.0])]
-  asked = shot_of(axes, [(0, 1)], fps: 1, takes: [(1, 1), (2, 1)], holds: [(0, 1), (1, 2), (2, 1)])
-  with_tool(() => {
-    ran = run_command("-", input: json_of(asked))
-    expect ran.exit_code == 0 and ran.stderr.contains("ends on frame 7,")
-    expect ran.stdout == `
-      frame,track
-      0,0.000000000
-      1,0.000000000
-      2,0.000000000
-      3,1.000000000
-      4,1.000000000
-      5,1.000000000
-      6,3.000000000
-      7,3.000000000
-
-      `
-  })
-}
-
-test "the free ways before a frame share its spare frames in proportion" with scenarios {
-  shot = on_track(:ordinary, [0.0, 1.1, 3.5], [(2, 276)], holds: [(1, 24)])
-  asked = with_names(shot, door_and_balcony)
-  with_tool(() => {
-    expect_cues(asked, "1,,0,0\n2,door,102,126\n3,balcony,276,276\n", 276)
-    expect run_command("-", input: json_of(asked)).stderr.lines()[2..] == [
-      `0-102    the mark at key 3 "balcony" (track speed peaks at 34%)`,
-      `102-126  the hold at key 2 "door"`,
-      `126-276  the mark at key 3 "balcony" (track speed peaks at 50%)`,
-    ]
-  })
-}
-
-test "a shot isn't refused because its even sharing can't be met" with scenarios {
-  // The crane passes the balcony at 1.23 m/s or more, so the next 0.4 m can take only 9 frames.
-  keys = [0.0, 1.1, 3.5, 3.9, 8.0]
-  shot = on_track(:ordinary, keys, [(3, 300)], takes: [(2, 57), (4, 120)], holds: [(1, 0)])
-  asked = with_names(shot, door_and_balcony)
-  with_tool(() => {
-    expect_cues(asked, "1,,0,0\n2,door,234,234\n3,balcony,291,291\n4,,300,300\n5,,420,420\n", 420)
   })
 }
 

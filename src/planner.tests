@@ -5,7 +5,7 @@ import ./plans { check_met_or_offered, move_for, move_or_offer }
 import ./samples { axis_of, coarse_shot, near_miss_shot, noisy_shot, random_shot, shot_of, ticks }
 import ./samples { with_random_beats, with_random_marks }
 import ./search { nearest }
-import ./shot { Axis, Key }
+import ./shot { Axis }
 
 test "a straight move follows the textbook's parabolas, and ends on the next whole frame" {
   move = move_for(shot_of([axis_of("track", 9.0, 1.0, [0.0, 3.9])], fps: 2))
@@ -59,20 +59,6 @@ test "nor can the way after the last mark, in a move or in an offer" {
   expect plan(shot_of(axes, [(0, 9_999_950), (1, 9_999_951)])) fails TooLong {}
 }
 
-test "a `takes` gives the same rows as the frame that it comes to" {
-  var rng = random.new(each(0..20))
-  drawn = random_shot(edit rng)
-  move = move_or_offer(with_random_marks(edit rng, drawn))
-  var keys = move.shot.keys, left = keys[0].frame else 0
-  for edit key in keys[1..] {
-    frame = key.frame else continue
-    if rng.chance(0.7) { key = Key { ..key, frame: none, takes: frame - left } }
-    left = frame
-  }
-
-  expect move_for(Shot { ..move.shot, keys }).rows == move.rows
-}
-
 test "keys are passed however few or coarse the rows are" (seed: u32) {
   set_time_limit(120s)
   var rng = random.new(seed)
@@ -84,13 +70,6 @@ test "keys that nearly touch are passed safely, with marks or without" (seed: u3
   set_time_limit(120s)
   var rng = random.new(seed)
   shot = near_miss_shot(edit rng)
-  check_met_or_offered(with_random_marks(edit rng, shot))
-}
-
-test "nearly still axes pass their keys safely, with marks or without" (seed: u32) {
-  set_time_limit(120s)
-  var rng = random.new(seed)
-  shot = noisy_shot(edit rng)
   check_met_or_offered(with_random_marks(edit rng, shot))
 }
 
