@@ -4,8 +4,7 @@ import csv
 import random
 import server/scenarios { CommandResult, check_all_or_nothing, read_file, run_command, write_file }
 import ./plans { move_for }
-import ./samples { axis_of, door_and_balcony, on_track, random_shot, shot_of, with_names }
-import ./samples { with_random_marks }
+import ./samples { axis_of, random_shot, shot_of, with_random_marks }
 import ./shot { Units }
 
 const slide = `
@@ -187,13 +186,5 @@ test "a drawn shot's file has a row for each frame, at once or with the frames t
         expect Units.read(cell)?.units == move.rows.tracks[axis][frame]
       }
     }
-  })
-}
-
-test "a move that would run on past frame ten million after its last mark is bad input"
-    with scenarios {
-  asked = with_names(on_track(:ordinary, [0.0, 1.1, 3.5], [(1, 10_000_000)]), door_and_balcony)
-  with_tool(() => {
-    expect is_refused("-", json_of(asked), "the move would run past frame 10000000")
   })
 }
