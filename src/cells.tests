@@ -91,14 +91,14 @@ test "a cell that's two ticks long is crossed at full speed within limits" {
   check_cells(edit rng, path.fit(shot)[0], motors_of(shot))
 }
 
-test "what a cell allows between keys that nearly touch is within limits too" (seed: u32) {
+test "what a cell allows between keys that nearly touch is within limits" (seed: u32) {
   set_time_limit(120s)
   var rng = random.new(seed)
   shot = near_miss_shot(edit rng)
   for segment in path.fit(shot) { check_cells(edit rng, segment, motors_of(shot)) }
 }
 
-test "what a cell allows is within a nearly still axis's limits too" {
+test "what a cell allows is within a nearly still axis's limits" {
   set_time_limit(120s)
   var rng = random.new(each(0..40))
   shot = noisy_shot(edit rng)

@@ -142,14 +142,14 @@ test "the quickest move is within 0.5% of a plain version's on a much finer grid
   expect (quickest_seconds(shot) - plain).abs() <= 0.005 * plain
 }
 
-test "it's as quick as the plain version's however near its keys are" {
+test "the quickest move matches the plain version's, however near its keys are" {
   var rng = random.new(each(0..40))
   shot = near_miss_shot(edit rng)
   plain = plain_seconds(shot)
   expect (quickest_seconds(shot) - plain).abs() <= 0.005 * plain
 }
 
-test "it's as quick as the plain version's with noise on its still axes" {
+test "the quickest move matches the plain version's with noise on its still axes" {
   var rng = random.new(each(0..40))
   shot = Shot { ..noisy_shot(edit rng), fps: 1 }  // Rounding would use up more of a weak motor.
   plain = plain_seconds(shot)

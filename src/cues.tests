@@ -33,7 +33,7 @@ test "on a track that only goes forward, the cues can be read off the rows" (see
   check_cues(edit rng, 9)
 }
 
-test "and so they can with fewer places" (seed: u32) {
+test "cues can be read off rows with four places, on a track that only goes forward" (seed: u32) {
   var rng = random.new(seed)
   check_cues(edit rng, 4)
 }

@@ -17,7 +17,7 @@ test "a key that a row has to be on is refused if it has too many places" {
   expect plan(on_track(:ordinary, keys, [(2, 90)]), 5) is :ready(_, _)
 }
 
-test "any other key may have more places, unless a rounded row would go beyond it" {
+test "a key that no row has to be on may have more places, unless a row would go beyond it" {
   expect plan(on_track(:ordinary, [0.0, 0.50001, 1.00001, 2.0]), 4) is :ready(_, _)
   expect plan(on_track(:ordinary, [0.0, 1.00001, 0.0], [(2, 2000)]), 4) is :ready(_, _)
   overshot = on_track(:ordinary, [0.0, 0.99999, 0.0], [(2, 2000)])

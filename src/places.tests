@@ -70,7 +70,7 @@ test "--places goes with --out and --cues" with scenarios {
   })
 }
 
-test "any other number of places is bad input, and nothing is written" with scenarios {
+test "a number of places that isn't 0 to 9 is bad input, and nothing is written" with scenarios {
   places = each("10", "-1", "2.5", "six", "99999999999999999999", "")
   with_tool(() => {
     ran = run_command("slide.json --out old.csv --cues --places {places}".trim())

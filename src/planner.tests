@@ -73,7 +73,7 @@ test "neither a `takes` nor a hold can carry a move past frame ten million" {
   expect plan(shot_of(axes, holds: [(each(0, 1, 2), 9_999_950)])) fails TooLong {}
 }
 
-test "nor can the way after the last mark, in a move or in an offer" {
+test "the way after the last mark can't carry a move or an offer past frame ten million" {
   axes = [axis_of("track", 1.0, 1.0, [0.0, 1.0, 2.0])]
   expect plan(shot_of(axes, [(each(0, 1), 9_999_990)])) fails TooLong {}
   expect plan(shot_of(axes, [(0, 9_999_950), (1, 9_999_951)])) fails TooLong {}

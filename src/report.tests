@@ -252,6 +252,6 @@ test "the rows bear out the report when there are holds and `takes`" (seed: u32)
   check_report(with_random_beats(edit rng, drawn))
 }
 
-test "the drawn shots in which a motor was once blamed for a wait" {
+test "no motor is blamed for a wait, in the drawn shots where one once was" {
   check_drawn_reports(each(1353, 3710, 5647, 5739))
 }

@@ -126,7 +126,7 @@ test "a motor that can step one of the last place, and change that by two, gets 
   check_met_or_offered(with_random_beats(edit rng, drawn), places)
 }
 
-test "those are the very least limits that are sure to be enough" {
+test "no room is sure for a step under one of the last place, or a change of step under two" {
   places = each(0..=8)
   unit = 10.pow(9 - places)
   axis = Axis {
@@ -172,7 +172,9 @@ test "with any places that the keys fit, marks are met or their offers are" (see
   check_places(with_random_beats(edit rng, drawn), places)
 }
 
-test "so they are if only keys that an axis goes straight through have more places" (seed: u32) {
+test "marks or their offers are met when only keys that are passed straight have more places" (
+  seed: u32,
+) {
   set_time_limit(120s)
   var rng = random.new(seed)
   places: Places = rng.between(0, 8)
