@@ -131,25 +131,20 @@ def test_a_thousand_keys_in_motor_steps():
     check_refused_then_accepted(shot, 0)
 
 
-def test_a_takes_on_every_frame():
-    keys = [{"at": {"track": round(0.2 * (frame / 24) ** 2, 9)}, "takes": 1} for frame in range(200)]
-    del keys[0]["takes"]
-    axis = {"name": "track", "max_speed": 30, "max_acceleration": 0.5}
-    shot = {"fps": 24, "axes": [axis], "keys": keys + [{"at": {"track": 30}}]}
-    check_rows(shot)
-    keys[-1]["takes"] = 5000
-    check_refused_then_accepted(shot)
-
-
-def test_a_mark_on_every_frame():
+def test_a_mark_on_every_frame(field):
     # These marks speed up at 0.4 m/s², which the motor can follow.
-    keys = [{"at": {"track": round(0.2 * (frame / 24) ** 2, 9)}, "frame": frame} for frame in range(200)]
+    keys = [{"at": {"track": round(0.2 * (frame / 24) ** 2, 9)}} for frame in range(200)]
+    for frame, key in enumerate(keys):
+        if field == "frame":
+            key["frame"] = frame
+        elif frame > 0:
+            key["takes"] = 1
     axis = {"name": "track", "max_speed": 30, "max_acceleration": 0.5}
     shot = {"fps": 24, "axes": [axis], "keys": keys + [{"at": {"track": 30}}]}
     check_rows(shot)
 
     # To dawdle before the last of them, it has to slow down over many marks.
-    keys[-1]["frame"] = 5000
+    keys[-1][field] = 5000
     check_refused_then_accepted(shot)
 
 
@@ -173,6 +168,6 @@ test_a_thousand_keys()
 test_a_thousand_keys_with_noise()
 test_a_thousand_beats()
 test_a_thousand_keys_in_motor_steps()
-test_a_takes_on_every_frame()
-test_a_mark_on_every_frame()
+test_a_mark_on_every_frame("takes")
+test_a_mark_on_every_frame("frame")
 test_the_longest_move()
