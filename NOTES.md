@@ -65,8 +65,7 @@ These hold of the rows as they're written, and of every axis, however little it 
 - Rounding the rows to nine places uses up two billionths of a unit from each frame's acceleration.
   That slows a very gentle motor at a very high frame rate, by up to 41%.
 - `--places` rounds halves away from zero.
-- The report, the cues and the offers are for the rounded rows, even if `--cues` leaves those
-  unwritten.
+- The report is for the rounded rows, even if `--cues` leaves those unwritten.
 - An axis goes straight on through a key if that's strictly between the keys on either side of it.
   So it stops at a repeated key, even if it then goes on the same way.
 - If an axis turns or stops at a key with more places, the last move that's tried has one of the
@@ -77,12 +76,9 @@ These hold of the rows as they're written, and of every axis, however little it 
   key is at fault, that's named in place of a limit that's too small.
 
 ### Input
-- Positions are rounded to nine decimal places, and limits are rounded down to nine. Neither may be
-  beyond a billion. The frame rate has at most three places, and is at most 1,000,000.
 - With nine places, a limit is too small if rounding could use up half of what it allows in one
   frame. At 24 fps, that's an acceleration under about 0.0000023, or more if the axis travels
   millions.
 - A nearly still axis can have a limit that's too small too, if any two of its keys differ.
 - An unknown field or axis in the shot is refused, as are two axes of one name and an axis named
   "frame".
-- An `--out` counts as the shot itself even by way of a link or of `<`.
