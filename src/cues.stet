@@ -49,7 +49,9 @@ pub fn find(move: SafeMove) -> List<Cue> {
   var found = List<Cue>(), left = 0
   for key in 0..move.shot.keys.size {
     invariant left == if key == 0 { 0 } else { found[key - 1].leaves }
-    invariant found.size == key and are_cues_for(move, found)
+    invariant found.size == key and are_cues_for(move, found)  // This shortens the proof's search.
+
+    // No cue is later than the axes' arrival, so the crane has left each key by the next one's.
     invariant key == 0 or is_by_arrival(move, key - 1, found[key - 1].arrives)
 
     cue = cue_for(move, own, key, left)

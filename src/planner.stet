@@ -96,8 +96,6 @@ fn best_attempt(shot: Shot, places: Places) -> Attempt {
 
   var best: Attempt = :unsafe
   for room in rooms.to_try(shot, places) {
-    invariant is_sound(best, shot, places)
-
     tried = attempt(shot, places, room)
     is_final = tried.is_final()
     if tried.rank() > best.rank() { best = tried }

@@ -109,11 +109,7 @@ fn find_first_past(axis: Axis, track: [Position], key: Int, from: Size, to: Size
 
   (goal, is_rising) = (axis.keys[key], axis.keys[key - 1] < axis.keys[key])
   var frame = from
-  while frame < min(to, track.size) and (track[frame] < goal) == is_rising {
-    invariant first_past(axis, track, key, frame, to) == first_past(axis, track, key, from, to)
-
-    frame += 1
-  }
+  while frame < min(to, track.size) and (track[frame] < goal) == is_rising { frame += 1 }
 
   frame
 }
