@@ -71,11 +71,14 @@ spec fn first_past(axis: Axis, track: [Position], key: Int, from: Size, to: Size
   if from < to and is_short { first_past(axis, track, key, from + 1, to) } else { from }
 }
 
+// Returns the own arrivals of the axis at `index`.
 pub fn Rows.arrivals_of(self, shot: Shot, index: Int) -> List<Size> {
   require @arrivals.size == shot.keys.size
   claim result == own_arrivals(shot, self, index)
 
   (axis, track) = (shot.axes[index], @tracks[index])
+
+  // Going backward finds the latest that each can be, and going forward finds its row.
   var own = @arrivals
   for key in reverse 0..own.size {
     invariant every at, frame in own {
